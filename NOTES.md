@@ -1,0 +1,18 @@
+# Notes
+
+## Open questions about the spec
+- **Which level has to be urgent to cut a stay short?** Taken to be the one that's entered, and only
+  from below. Being at an urgent level doesn't shorten its own stay, and falling into one waits.
+- **Is a reading that equals a threshold inside the gap?** Taken to be outside, at both ends, so that
+  an exit of 0 works for a queue's length.
+- **May two gaps overlap?** Taken to be yes, as when critical lasts until the reading is nearly
+  normal. "Cross" then means that widening takes any threshold past any other.
+
+## Rules that must always hold
+1. A reading inside a gap never changes the level across that gap.
+2. Widening never makes thresholds cross, or takes one beyond its declared limit.
+3. Only a level marked urgent may cut a minimum stay short.
+4. Every change starts where the previous one ended, and no change goes unreported.
+5. Once the stay is over, a reading that's beyond a threshold always moves the level.
+6. A gap widens only after repeated quick reversals, and enough calm restores it as declared.
+7. A reading that's refused changes nothing.

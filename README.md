@@ -1,0 +1,2 @@
+# hysteresis
+Turns noisy readings into your own ordered levels, without flicker.

@@ -9,3 +9,116 @@ import ./ladder
 pub type Ladder<Level: Owned + Copy + Equal> = ladder.Ladder<Level>
 pub type Rung<Level> = ladder.Rung<Level>
 pub type LadderError = ladder.LadderError
+
+pub type Reason =
+  // The reading reached the new level's entry.
+  | rose
+  // The reading dropped to the exit of the level just above the new one.
+  | fell
+
+pub data Change<Level> {
+  from: Level,
+  to: Level,
+  at: Moment,
+  reading: F64,
+  // The entry or exit that the reason speaks of.
+  threshold: F64,
+  reason: Reason,
+}
+
+pub type ReadingError = not_finite | earlier_than(Moment)
+
+pub ReadingError is Shown {
+  fn text(self) -> Text {
+    match self {
+      :not_finite => "the reading isn't a finite number"
+      :earlier_than(latest) => "the reading is earlier than the one before it, at {latest}"
+    }
+  }
+}
+
+// Follows one series of readings up and down a ladder.
+pub type Tracker<Level: Owned + Copy + Equal> {
+  ladder: Ladder<Level>,
+  // How many rungs above the bottom the level is. Gap i lies between heights i and i + 1.
+  pub readonly height: Size = 0,
+  // The time of the last reading that was accepted.
+  pub readonly latest: Moment? = none,
+}
+  claim @height <= @ladder.rungs.size
+
+// Starts at the bottom level.
+pub fn Tracker.new(take ladder: Ladder<Level>) -> Tracker<Level> {
+  claim result.height == 0 and identical(result.level(), old ladder.bottom)
+
+  Tracker { ladder }
+}
+
+pub fn Tracker.level(self) -> Level {
+  claim identical(
+    result,
+    if @height == 0 { @ladder.bottom } else { @ladder.rungs[@height - 1].level },
+  )
+
+  @ladder.level_at(@height)
+}
+
+// Takes in a reading, and returns the change that it causes, if any. One change may pass several
+// levels. Readings have to come in order of time, though they may share one.
+pub fn Tracker.observe(edit self, at: Moment, reading: F64) -> Change<Level>? fails ReadingError {
+  spec before = old self
+
+  // Only a bad reading is refused, and it changes nothing.
+  claim fails == (not reading.is_finite() or (before.latest is some(latest) and at < latest))
+  claim if fails { identical(self, before) } else { @latest == at }
+  claim identical(@ladder, before.ladder)
+
+  // Every change is reported, and runs from the level before the call to the level after it.
+  claim if succeeds { (result is none) == (@height == before.height) }
+  claim if succeeds and result is some(change) {
+    identical(change.from, before.level())
+      and identical(change.to, @level())
+      and change.from != change.to
+      and change.at == at
+      and change.reading == reading
+  }
+
+  // A reading inside a gap leaves the level on the same side of it, and any other puts the level on
+  // the reading's side.
+  claim if succeeds {
+    every i, rung in @ladder.rungs {
+      (@height > i) == (reading >= rung.entry or (reading > rung.exit and before.height > i))
+    }
+  }
+
+  if not reading.is_finite() { fail :not_finite }
+  if @latest is some(latest) and at < latest { fail :earlier_than(latest) }
+  @latest = at
+
+  target = @height_for(reading)
+  if target == @height { return none }
+
+  from = @level()
+  (reason, threshold) = @reason_for(target)
+  @height = target
+  Change { from, to: @level(), at, reading, threshold, reason }
+}
+
+// Returns the height that a reading calls for.
+fn Tracker.height_for(self, reading: F64) -> Size {
+  var height = @height
+  while height < @ladder.rungs.size and reading >= @ladder.rungs[height].entry { height += 1 }
+  while height > 0 and reading <= @ladder.rungs[height - 1].exit { height -= 1 }
+  height
+}
+
+// Says why the level is moving to this height, and which threshold it passes last.
+fn Tracker.reason_for(self, target: Size) -> (Reason, F64) {
+  require target <= @ladder.rungs.size, target != @height
+
+  if target > @height {
+    (:rose, @ladder.rungs[target - 1].entry)
+  } else {
+    (:fell, @ladder.rungs[target].exit)
+  }
+}

@@ -59,6 +59,13 @@ pub fn Ladder.new(take bottom: Level, rungs: [Rung<Level>]) -> Ladder<Level> fai
   Ladder { bottom, rungs }
 }
 
+// Returns the level that's this many rungs above the bottom.
+internal fn Ladder.level_at(self, height: Size) -> read Level {
+  require height <= @rungs.size
+
+  if height == 0 { @bottom } else { @rungs[height - 1].level }
+}
+
 // Equal entries would leave no reading that rises to the lower level. Equal exits are useful, to
 // hold a level until the reading is low enough to leave both.
 fn Rung.is_below(self, upper: Rung<Level>) -> Bool { @entry < upper.entry and @exit <= upper.exit }

@@ -1,0 +1,76 @@
+import hysteresis { Change, Ladder, ReadingError, Rung, Tracker }
+import ./load { Load, busy, change_at, critical, levels_after, second, tracker_of }
+
+test "a change says where it went, when and why" {
+  var tracker = tracker_of([busy, critical])
+  expect tracker.observe(second(0), 10.0) is none
+  expect tracker.observe(second(1), 75.0) == Change<Load> {
+    from: :normal,
+    to: :busy,
+    at: second(1),
+    reading: 75.0,
+    threshold: 70.0,
+    reason: :rose,
+  }
+
+  expect tracker.observe(second(2), 55.0) == Change<Load> {
+    from: :busy,
+    to: :normal,
+    at: second(2),
+    reading: 55.0,
+    threshold: 60.0,
+    reason: :fell,
+  }
+}
+
+test "a gap holds the level on either side, up to its very ends" {
+  var tracker = tracker_of([busy, critical])
+  expect levels_after(edit tracker, [(0, 69.999), (1, 70.0), (2, 60.001), (3, 60.0), (4, 65.0)])
+    == [:normal, :busy, :busy, :normal, :normal]
+}
+
+test "one change may pass several levels" {
+  var tracker = tracker_of([busy, critical])
+  up = change_at(edit tracker, 0, 95.0)
+  expect (up.from, up.to, up.reason, up.threshold) == (:normal, :critical, :rose, 90.0)
+  down = change_at(edit tracker, 1, 5.0)
+  expect (down.from, down.to, down.reason, down.threshold) == (:critical, :normal, :fell, 60.0)
+}
+
+test "a jump stops at the gap that the reading is in" {
+  var tracker = tracker_of([busy, critical])
+  expect levels_after(edit tracker, [(0, 85.0), (1, 95.0), (2, 65.0)]) == [:busy, :critical, :busy]
+}
+
+test "a shared exit holds the upper level until both are left" {
+  var tracker = tracker_of([busy, Rung { ..critical, exit: 60.0 }])
+  expect levels_after(edit tracker, [(0, 95.0), (1, 65.0), (2, 60.0), (3, 75.0)])
+    == [:critical, :critical, :normal, :busy]
+}
+
+test "a ladder of one level never changes" {
+  var tracker = tracker_of([])
+  expect tracker.observe(second(0), each(F64.max_value(), -F64.max_value())) is none
+}
+
+test "levels may be text" {
+  var tracker = Tracker.new(Ladder<Text>.new("dry", [Rung { level: "wet", entry: 1.0, exit: 0.0 }]))
+  expect tracker.observe(second(0), 1.0)?.to == "wet"
+}
+
+test "a reading that isn't finite is refused, and its time is forgotten" {
+  var tracker = tracker_of([busy])
+  bad = each(0.0 / 0.0, F64.infinity(), -F64.infinity())
+  expect tracker.observe(second(9), bad) fails :not_finite
+  expect levels_after(edit tracker, [(0, 65.0)]) == [:normal]
+}
+
+test "readings may share a time, but can't go back" {
+  var tracker = tracker_of([busy])
+  expect levels_after(edit tracker, [(5, 75.0), (5, 55.0)]) == [:busy, :normal]
+  expect tracker.observe(second(4), 75.0) fails :earlier_than(latest) and latest == second(5)
+  expect tracker.level() == :normal
+}
+
+expect "{ReadingError.earlier_than(second(0))}"
+  == "the reading is earlier than the one before it, at 1970-01-01T00:00:00.000Z"

@@ -16,3 +16,8 @@
 5. Once the stay is over, a reading that's beyond a threshold always moves the level.
 6. A gap widens only after repeated quick reversals, and enough calm restores it as declared.
 7. A reading that's refused changes nothing.
+
+## Other rules
+- A reading that a stay held back is forgotten. The first reading after the stay decides by itself.
+- A jump during a stay stops at the highest urgent level that it reaches, whose own stay then begins.
+- A jump past a level doesn't serve that level's stay.

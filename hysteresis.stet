@@ -15,6 +15,8 @@ pub type Reason =
   | rose
   // The reading dropped to the exit of the level just above the new one.
   | fell
+  // The reading reached an urgent level's entry, and cut this much off the old level's stay.
+  | urgent(Duration)
 
 pub data Change<Level> {
   from: Level,
@@ -42,6 +44,8 @@ pub type Tracker<Level: Owned + Copy + Equal> {
   ladder: Ladder<Level>,
   // How many rungs above the bottom the level is. Gap i lies between heights i and i + 1.
   pub readonly height: Size = 0,
+  // The time of the last change. The level that a tracker starts at has no stay to serve.
+  pub readonly changed_at: Moment? = none,
   // The time of the last reading that was accepted.
   pub readonly latest: Moment? = none,
 }
@@ -49,6 +53,7 @@ pub type Tracker<Level: Owned + Copy + Equal> {
 
 // Starts at the bottom level.
 pub fn Tracker.new(take ladder: Ladder<Level>) -> Tracker<Level> {
+  claim result.changed_at is none and result.latest is none
   claim result.height == 0 and identical(result.level(), old ladder.bottom)
 
   Tracker { ladder }
@@ -63,10 +68,22 @@ pub fn Tracker.level(self) -> Level {
   @ladder.level_at(@height)
 }
 
+// Returns how much of the level's minimum stay remains at a time. Only a reading changes the level,
+// so if yours are rare, pass one in when this runs out.
+pub fn Tracker.stay_left(self, at: Moment) -> Duration {
+  spec stay = if @height == 0 { @ladder.bottom_stay } else { @ladder.rungs[@height - 1].min_stay }
+
+  claim (result > 0s) == (@changed_at is some(start) and at - start < stay)
+
+  start = @changed_at else return 0s
+  max(@ladder.min_stay_at(@height) - (at - start), 0s)
+}
+
 // Takes in a reading, and returns the change that it causes, if any. One change may pass several
 // levels. Readings have to come in order of time, though they may share one.
 pub fn Tracker.observe(edit self, at: Moment, reading: F64) -> Change<Level>? fails ReadingError {
   spec before = old self
+  spec is_held = before.stay_left(at) > 0s
 
   // Only a bad reading is refused, and it changes nothing.
   claim fails == (not reading.is_finite() or (before.latest is some(latest) and at < latest))
@@ -83,11 +100,32 @@ pub fn Tracker.observe(edit self, at: Moment, reading: F64) -> Change<Level>? fa
       and change.reading == reading
   }
 
-  // A reading inside a gap leaves the level on the same side of it, and any other puts the level on
-  // the reading's side.
+  // Only a change starts a stay.
+  claim @changed_at == if @height == before.height { before.changed_at } else { some(at) }
+
+  // A reading inside a gap leaves the level on the same side of it.
+  claim every i, rung in @ladder.rungs {
+    if rung.exit < reading < rung.entry { (@height > i) == (before.height > i) }
+  }
+
+  // Once the stay is over, any other reading puts the level on the reading's side.
+  claim if succeeds and not is_held {
+    every i, rung in @ladder.rungs {
+      (if reading >= rung.entry { @height > i }) and (if reading <= rung.exit { @height <= i })
+    }
+  }
+
+  // A stay is only cut short by rising to an urgent level whose entry was reached.
+  claim if is_held and @height != before.height {
+    @height > before.height
+      and @ladder.rungs[@height - 1].is_urgent
+      and reading >= @ladder.rungs[@height - 1].entry
+  }
+
+  // An urgent level never has to wait.
   claim if succeeds {
     every i, rung in @ladder.rungs {
-      (@height > i) == (reading >= rung.entry or (reading > rung.exit and before.height > i))
+      if rung.is_urgent and reading >= rung.entry { @height > i }
     }
   }
 
@@ -95,12 +133,15 @@ pub fn Tracker.observe(edit self, at: Moment, reading: F64) -> Change<Level>? fa
   if @latest is some(latest) and at < latest { fail :earlier_than(latest) }
   @latest = at
 
-  target = @height_for(reading)
+  stay_left = @stay_left(at)
+  wanted = @height_for(reading)
+  target = if stay_left > 0s { @urgent_height_up_to(wanted) } else { wanted }
   if target == @height { return none }
 
   from = @level()
-  (reason, threshold) = @reason_for(target)
+  (reason, threshold) = @reason_for(target, stay_left)
   @height = target
+  @changed_at = at
   Change { from, to: @level(), at, reading, threshold, reason }
 }
 
@@ -112,13 +153,22 @@ fn Tracker.height_for(self, reading: F64) -> Size {
   height
 }
 
+// Returns the height of the highest urgent level above the current one and no higher than `wanted`,
+// or the current height if there isn't one.
+fn Tracker.urgent_height_up_to(self, wanted: Size) -> Size {
+  require wanted <= @ladder.rungs.size
+
+  for i in reverse @height..wanted {
+    if @ladder.rungs[i].is_urgent { return i + 1 }
+  }
+
+  @height
+}
+
 // Says why the level is moving to this height, and which threshold it passes last.
-fn Tracker.reason_for(self, target: Size) -> (Reason, F64) {
+fn Tracker.reason_for(self, target: Size, stay_left: Duration) -> (Reason, F64) {
   require target <= @ladder.rungs.size, target != @height
 
-  if target > @height {
-    (:rose, @ladder.rungs[target - 1].entry)
-  } else {
-    (:fell, @ladder.rungs[target].exit)
-  }
+  if target < @height { return (:fell, @ladder.rungs[target].exit) }
+  (if stay_left > 0s { :urgent(stay_left) } else { :rose }, @ladder.rungs[target - 1].entry)
 }

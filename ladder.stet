@@ -7,6 +7,10 @@ pub data Rung<Level> {
   entry: F64,
   // A reading at or below this leaves it.
   exit: F64,
+  // How long the level lasts at least, once it's entered.
+  min_stay: Duration = 0s,
+  // Whether rising to this level may cut short the minimum stay of a level below it.
+  is_urgent: Bool = false,
 }
 
 // Each number is a position in the list of rungs, counted from 0.
@@ -15,6 +19,8 @@ pub type LadderError =
   | not_finite(Int)
   | exit_not_below_entry(Int)
   | out_of_order(Int)
+  | negative_stay(Int)
+  | negative_bottom_stay
 
 pub LadderError is Shown {
   fn text(self) -> Text {
@@ -23,6 +29,8 @@ pub LadderError is Shown {
       :not_finite(i) => "rung {i} has a number that isn't finite"
       :exit_not_below_entry(i) => "rung {i} needs an exit that's below its entry"
       :out_of_order(i) => "rung {i} needs a higher entry than the rungs below, and no lower an exit"
+      :negative_stay(i) => "rung {i} has a negative minimum stay"
+      :negative_bottom_stay => "the bottom level has a negative minimum stay"
     }
   }
 }
@@ -32,21 +40,31 @@ pub LadderError is Shown {
 pub type Ladder<Level: Owned + Copy + Equal> {
   pub readonly bottom: Level,
   pub readonly rungs: List<Rung<Level>>,
+  pub readonly bottom_stay: Duration,
 }
-  claim is_sound(@bottom, @rungs)
+  claim is_sound(@bottom, @rungs) and @bottom_stay >= 0s
 
-// Checks a ladder, whose rungs are given from the lowest to the highest.
-pub fn Ladder.new(take bottom: Level, rungs: [Rung<Level>]) -> Ladder<Level> fails LadderError {
-  claim succeeds == is_sound(old bottom, rungs)
+// Checks a ladder, whose rungs are given from the lowest to the highest. `bottom_stay` is the
+// bottom level's minimum stay.
+pub fn Ladder.new(
+  take bottom: Level,
+  rungs: [Rung<Level>],
+  bottom_stay: Duration = 0s,
+) -> Ladder<Level> fails LadderError {
+  claim succeeds == (is_sound(old bottom, rungs) and bottom_stay >= 0s)
   claim if succeeds {
-    identical(result.bottom, old bottom) and identical(result.rungs, rungs)
+    identical(result.bottom, old bottom)
+      and identical(result.rungs, rungs)
+      and result.bottom_stay == bottom_stay
   }
 
+  if bottom_stay < 0s { fail :negative_bottom_stay }
   for i, rung in rungs {
     invariant is_sound(bottom, rungs[..i])
 
     if not (rung.entry.is_finite() and rung.exit.is_finite()) { fail :not_finite(i) }
     if rung.exit >= rung.entry { fail :exit_not_below_entry(i) }
+    if rung.min_stay < 0s { fail :negative_stay(i) }
 
     below = rungs[..i]
     if rung.level == bottom or below.any(lower => lower.level == rung.level) {
@@ -56,7 +74,7 @@ pub fn Ladder.new(take bottom: Level, rungs: [Rung<Level>]) -> Ladder<Level> fai
     if not below.all(lower => lower.is_below(rung)) { fail :out_of_order(i) }
   }
 
-  Ladder { bottom, rungs }
+  Ladder { bottom, rungs, bottom_stay }
 }
 
 // Returns the level that's this many rungs above the bottom.
@@ -64,6 +82,12 @@ internal fn Ladder.level_at(self, height: Size) -> read Level {
   require height <= @rungs.size
 
   if height == 0 { @bottom } else { @rungs[height - 1].level }
+}
+
+internal fn Ladder.min_stay_at(self, height: Size) -> Duration {
+  require height <= @rungs.size
+
+  if height == 0 { @bottom_stay } else { @rungs[height - 1].min_stay }
 }
 
 // Equal entries would leave no reading that rises to the lower level. Equal exits are useful, to
@@ -76,6 +100,7 @@ pub spec fn is_sound<Level: Equal>(bottom: Level, rungs: [Rung<Level>]) -> Bool 
     rung.entry.is_finite()
       and rung.exit.is_finite()
       and rung.exit < rung.entry
+      and rung.min_stay >= 0s
       and rung.level != bottom
       and every j in 0..i {
         rungs[j].level != rung.level and rungs[j].entry < rung.entry and rungs[j].exit <= rung.exit

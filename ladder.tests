@@ -37,4 +37,9 @@ test "thresholds have to rise with the levels" {
   expect ladder_of([busy, Rung { ..critical, exit: 59.0 }]) fails :out_of_order(1)
 }
 
+test "a stay can't be negative" {
+  expect ladder_of([busy, Rung { ..critical, min_stay: -1us }]) fails :negative_stay(1)
+  expect Ladder.new(Load.normal, [busy], bottom_stay: -1us) fails :negative_bottom_stay
+}
+
 expect "{LadderError.exit_not_below_entry(2)}" == "rung 2 needs an exit that's below its entry"

@@ -1,0 +1,63 @@
+import hysteresis { Ladder, Rung, Tracker }
+import ./load { Load, busy, change_at, critical, levels_after, second, tracker_of }
+
+const slow_busy = Rung { ..busy, min_stay: 30s }
+const urgent_critical = Rung { ..critical, min_stay: 60s, is_urgent: true }
+
+test "a stay holds the level in both directions, until exactly its end" {
+  (reading, next) = each((10.0, Load.normal), (95.0, Load.critical))
+  var tracker = tracker_of([slow_busy, critical])
+  expect levels_after(edit tracker, [(0, 75.0), (29, reading)]) == [:busy, :busy]
+  expect tracker.observe(second(30) - 1us, reading) is none
+  expect levels_after(edit tracker, [(30, reading)]) == [next]
+}
+
+test "a reading that was held back isn't acted on later" {
+  var tracker = tracker_of([slow_busy])
+  expect levels_after(edit tracker, [(0, 75.0), (10, 5.0), (30, 65.0)]) == [:busy, :busy, :busy]
+}
+
+test "the bottom level's stay applies on a return, but not at the start" {
+  var tracker = Tracker.new(Ladder.new(Load.normal, [busy], bottom_stay: 10s))
+  expect levels_after(edit tracker, [(0, 5.0), (1, 75.0), (2, 5.0), (11, 75.0), (12, 75.0)])
+    == [:normal, :busy, :normal, :normal, :busy]
+}
+
+test "stay_left counts down to zero" {
+  var tracker = tracker_of([slow_busy])
+  expect tracker.stay_left(second(0)) == 0s
+  _ = change_at(edit tracker, 0, 75.0)
+  expect [0, 12, 30, 99].map(time => tracker.stay_left(second(time))) == [30s, 18s, 0s, 0s]
+}
+
+test "an urgent level cuts a stay short, and says by how much" {
+  var tracker = tracker_of([slow_busy, urgent_critical])
+  _ = change_at(edit tracker, 0, 75.0)
+  change = change_at(edit tracker, 10, 95.0)
+  expect (change.to, change.reason, change.threshold) == (:critical, :urgent(20s), 90.0)
+}
+
+test "an urgent level that cuts nothing short just rose, and serves its own stay" {
+  var tracker = tracker_of([slow_busy, urgent_critical])
+  expect change_at(edit tracker, 0, 95.0).reason == :rose
+  expect levels_after(edit tracker, [(59, 5.0), (60, 5.0)]) == [:critical, :normal]
+}
+
+test "falling to an urgent level waits for the stay" {
+  var tracker = tracker_of([Rung { ..busy, is_urgent: true }, Rung { ..critical, min_stay: 60s }])
+  expect levels_after(edit tracker, [(0, 95.0), (59, 75.0), (60, 75.0)])
+    == [:critical, :critical, :busy]
+}
+
+test "a jump during a stay stops at the highest urgent level" {
+  rungs = [Rung { ..slow_busy, is_urgent: true }, critical]
+  var tracker = Tracker.new(Ladder.new(Load.normal, rungs, bottom_stay: 10s))
+  expect levels_after(edit tracker, [(0, 75.0), (30, 5.0), (31, 95.0), (60, 95.0), (61, 95.0)])
+    == [:busy, :normal, :busy, :busy, :critical]
+}
+
+test "a stay that runs past the end of time never ends" {
+  var tracker = tracker_of([Rung { ..busy, min_stay: Duration.from_ms(Int.max_value()) }])
+  _ = change_at(edit tracker, 0, 75.0)
+  expect tracker.observe(second(0) + Duration.from_ms(Int.max_value()), 5.0) is none
+}

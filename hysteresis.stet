@@ -8,6 +8,7 @@ import ./ladder
 
 pub type Ladder<Level: Owned + Copy + Equal> = ladder.Ladder<Level>
 pub type Rung<Level> = ladder.Rung<Level>
+pub type Gap = ladder.Gap
 pub type LadderError = ladder.LadderError
 
 pub type Reason =

@@ -11,6 +11,17 @@ pub data Rung<Level> {
   min_stay: Duration = 0s,
   // Whether rising to this level may cut short the minimum stay of a level below it.
   is_urgent: Bool = false,
+  // How far widening may raise the entry, and lower the exit. Without a limit, it doesn't move.
+  max_entry: F64? = none,
+  min_exit: F64? = none,
+}
+
+// The readings above `exit` and below `entry`, which never move the level across it.
+pub data Gap { exit: F64, entry: F64 }
+
+// Returns the gap at its limits.
+pub fn Rung.widest(self) -> Gap {
+  Gap { exit: @min_exit else @exit, entry: @max_entry else @entry }
 }
 
 // Each number is a position in the list of rungs, counted from 0.
@@ -19,6 +30,8 @@ pub type LadderError =
   | not_finite(Int)
   | exit_not_below_entry(Int)
   | out_of_order(Int)
+  | limit_inside_gap(Int)
+  | limits_cross(Int)
   | negative_stay(Int)
   | negative_bottom_stay
 
@@ -29,6 +42,9 @@ pub LadderError is Shown {
       :not_finite(i) => "rung {i} has a number that isn't finite"
       :exit_not_below_entry(i) => "rung {i} needs an exit that's below its entry"
       :out_of_order(i) => "rung {i} needs a higher entry than the rungs below, and no lower an exit"
+      :limit_inside_gap(i) =>
+        "rung {i} has a max_entry below its entry, or a min_exit above its exit"
+      :limits_cross(i) => "the limits would let rung {i}'s thresholds cross those of a rung below"
       :negative_stay(i) => "rung {i} has a negative minimum stay"
       :negative_bottom_stay => "the bottom level has a negative minimum stay"
     }
@@ -62,9 +78,7 @@ pub fn Ladder.new(
   for i, rung in rungs {
     invariant is_sound(bottom, rungs[..i])
 
-    if not (rung.entry.is_finite() and rung.exit.is_finite()) { fail :not_finite(i) }
-    if rung.exit >= rung.entry { fail :exit_not_below_entry(i) }
-    if rung.min_stay < 0s { fail :negative_stay(i) }
+    rung.check(i)
 
     below = rungs[..i]
     if rung.level == bottom or below.any(lower => lower.level == rung.level) {
@@ -72,6 +86,7 @@ pub fn Ladder.new(
     }
 
     if not below.all(lower => lower.is_below(rung)) { fail :out_of_order(i) }
+    if not below.all(lower => lower.stays_clear_of(rung)) { fail :limits_cross(i) }
   }
 
   Ladder { bottom, rungs, bottom_stay }
@@ -90,20 +105,57 @@ internal fn Ladder.min_stay_at(self, height: Size) -> Duration {
   if height == 0 { @bottom_stay } else { @rungs[height - 1].min_stay }
 }
 
+// Checks what doesn't depend on the other rungs.
+fn Rung.check(self, position: Int) fails LadderError {
+  claim succeeds == is_sound_rung(self)
+
+  widest = @widest()
+  if not (@entry.is_finite()
+      and @exit.is_finite()
+      and widest.entry.is_finite()
+      and widest.exit.is_finite()) {
+    fail :not_finite(position)
+  }
+
+  if @exit >= @entry { fail :exit_not_below_entry(position) }
+  if widest.entry < @entry or widest.exit > @exit { fail :limit_inside_gap(position) }
+  if @min_stay < 0s { fail :negative_stay(position) }
+}
+
 // Equal entries would leave no reading that rises to the lower level. Equal exits are useful, to
 // hold a level until the reading is low enough to leave both.
 fn Rung.is_below(self, upper: Rung<Level>) -> Bool { @entry < upper.entry and @exit <= upper.exit }
 
+// Whether the two rungs' thresholds keep their order, however far each gap widens. Gaps that are
+// declared to overlap can only overlap more.
+fn Rung.stays_clear_of(self, upper: Rung<Level>) -> Bool {
+  @widest().entry < upper.entry
+    and @exit <= upper.widest().exit
+    and (@entry > upper.exit or @widest().entry <= upper.widest().exit)
+}
+
 // The ladders that are accepted.
 pub spec fn is_sound<Level: Equal>(bottom: Level, rungs: [Rung<Level>]) -> Bool {
   every i, rung in rungs {
-    rung.entry.is_finite()
-      and rung.exit.is_finite()
-      and rung.exit < rung.entry
-      and rung.min_stay >= 0s
-      and rung.level != bottom
-      and every j in 0..i {
-        rungs[j].level != rung.level and rungs[j].entry < rung.entry and rungs[j].exit <= rung.exit
-      }
+    is_sound_rung(rung) and rung.level != bottom and every j in 0..i {
+      rungs[j].level != rung.level and is_sound_pair(rungs[j], rung)
+    }
   }
+}
+
+pub spec fn is_sound_rung<Level>(rung: Rung<Level>) -> Bool {
+  lowest = rung.min_exit else rung.exit
+  highest = rung.max_entry else rung.entry
+  lowest.is_finite()
+    and highest.is_finite()
+    and lowest <= rung.exit < rung.entry <= highest
+    and rung.min_stay >= 0s
+}
+
+pub spec fn is_sound_pair<Level>(lower: Rung<Level>, upper: Rung<Level>) -> Bool {
+  highest = lower.max_entry else lower.entry
+  lowest = upper.min_exit else upper.exit
+  highest < upper.entry
+    and lower.exit <= lowest
+    and (if lower.entry <= upper.exit { highest <= lowest })
 }

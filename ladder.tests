@@ -42,4 +42,37 @@ test "a stay can't be negative" {
   expect Ladder.new(Load.normal, [busy], bottom_stay: -1us) fails :negative_bottom_stay
 }
 
+test "limits have to be finite" {
+  bad = each(0.0 / 0.0, F64.infinity(), -F64.infinity())
+  expect ladder_of([Rung { ..busy, max_entry: bad }]) fails :not_finite(0)
+  expect ladder_of([Rung { ..busy, min_exit: bad }]) fails :not_finite(0)
+}
+
+test "a limit can't be inside its gap" {
+  expect ladder_of([Rung { ..busy, max_entry: 69.0 }]) fails :limit_inside_gap(0)
+  expect ladder_of([Rung { ..busy, min_exit: 61.0 }]) fails :limit_inside_gap(0)
+}
+
+test "the limits of separate gaps may meet, but not pass" {
+  wide_busy = Rung { ..busy, max_entry: 75.0 }
+  expect ladder_of([wide_busy, Rung { ..critical, min_exit: 75.0 }]).rungs.size == 2
+  expect ladder_of([wide_busy, Rung { ..critical, min_exit: 74.0 }]) fails :limits_cross(1)
+}
+
+test "overlapping gaps may widen while their entries and their exits stay in order" {
+  long = Rung { ..critical, exit: 65.0, min_exit: 60.0 }
+  expect ladder_of([Rung { ..busy, max_entry: 89.0 }, long]).rungs.size == 2
+  expect ladder_of([Rung { ..busy, max_entry: 90.0 }, long]) fails :limits_cross(1)
+  expect ladder_of([busy, Rung { ..long, min_exit: 59.0 }]) fails :limits_cross(1)
+}
+
+test "limits are checked against rungs that aren't neighbors" {
+  rungs = [
+    Rung { level: 1, entry: 10.0, exit: 0.0, max_entry: 15.0 },
+    Rung { level: 2, entry: 20.0, exit: 5.0 },
+    Rung { level: 3, entry: 30.0, exit: 12.0 },
+  ]
+  expect Ladder.new(0, rungs) fails :limits_cross(2)
+}
+
 expect "{LadderError.exit_not_below_entry(2)}" == "rung 2 needs an exit that's below its entry"

@@ -4,10 +4,12 @@ pub module
 
 must only panic explicitly
 
+import ./bounce { Bounce }
 import ./ladder
 
 pub type Ladder<Level: Owned + Copy + Equal> = ladder.Ladder<Level>
 pub type Rung<Level> = ladder.Rung<Level>
+pub type Widening = bounce.Widening
 pub type Gap = ladder.Gap
 pub type LadderError = ladder.LadderError
 
@@ -24,7 +26,7 @@ pub data Change<Level> {
   to: Level,
   at: Moment,
   reading: F64,
-  // The entry or exit that the reason speaks of.
+  // The entry or exit that the reason speaks of, as far as it had widened by then.
   threshold: F64,
   reason: Reason,
 }
@@ -43,6 +45,8 @@ pub ReadingError is Shown {
 // Follows one series of readings up and down a ladder.
 pub type Tracker<Level: Owned + Copy + Equal> {
   ladder: Ladder<Level>,
+  // One for each rung.
+  bounces: List<Bounce>,
   // How many rungs above the bottom the level is. Gap i lies between heights i and i + 1.
   pub readonly height: Size = 0,
   // The time of the last change. The level that a tracker starts at has no stay to serve.
@@ -50,14 +54,16 @@ pub type Tracker<Level: Owned + Copy + Equal> {
   // The time of the last reading that was accepted.
   pub readonly latest: Moment? = none,
 }
-  claim @height <= @ladder.rungs.size
+  claim @height <= @ladder.rungs.size and @bounces.size == @ladder.rungs.size
+  claim every each_gap in @bounces { each_gap.fits(@ladder.widening) }
 
 // Starts at the bottom level.
 pub fn Tracker.new(take ladder: Ladder<Level>) -> Tracker<Level> {
   claim result.changed_at is none and result.latest is none
   claim result.height == 0 and identical(result.level(), old ladder.bottom)
 
-  Tracker { ladder }
+  bounces = List.filled(ladder.rungs.size, Bounce {})
+  Tracker { ladder, bounces }
 }
 
 pub fn Tracker.level(self) -> Level {
@@ -78,6 +84,23 @@ pub fn Tracker.stay_left(self, at: Moment) -> Duration {
 
   start = @changed_at else return 0s
   max(@ladder.min_stay_at(@height) - (at - start), 0s)
+}
+
+// Returns a level's thresholds as they now stand, or none for the bottom level or one that isn't on
+// the ladder.
+pub fn Tracker.gap(self, level: Level) -> Gap? {
+  claim (result is not none) == @ladder.rungs.any(rung => rung.level == level)
+  claim every i, rung in @ladder.rungs {
+    if rung.level == level { result == @gap_at(i) }
+  }
+
+  @gap_at(try @ladder.rungs.find_where(rung => rung.level == level))
+}
+
+fn Tracker.gap_at(self, i: Size) -> Gap {
+  require i < @ladder.rungs.size
+
+  @ladder.rungs[i].gap_after(@bounces[i].step, @ladder.widening.steps)
 }
 
 // Takes in a reading, and returns the change that it causes, if any. One change may pass several
@@ -105,14 +128,17 @@ pub fn Tracker.observe(edit self, at: Moment, reading: F64) -> Change<Level>? fa
   claim @changed_at == if @height == before.height { before.changed_at } else { some(at) }
 
   // A reading inside a gap leaves the level on the same side of it.
-  claim every i, rung in @ladder.rungs {
-    if rung.exit < reading < rung.entry { (@height > i) == (before.height > i) }
+  claim every i in 0..@ladder.rungs.size {
+    if before.gap_at(i).exit < reading < before.gap_at(i).entry {
+      (@height > i) == (before.height > i)
+    }
   }
 
   // Once the stay is over, any other reading puts the level on the reading's side.
   claim if succeeds and not is_held {
-    every i, rung in @ladder.rungs {
-      (if reading >= rung.entry { @height > i }) and (if reading <= rung.exit { @height <= i })
+    every i in 0..@ladder.rungs.size {
+      (if reading >= before.gap_at(i).entry { @height > i })
+        and (if reading <= before.gap_at(i).exit { @height <= i })
     }
   }
 
@@ -120,13 +146,13 @@ pub fn Tracker.observe(edit self, at: Moment, reading: F64) -> Change<Level>? fa
   claim if is_held and @height != before.height {
     @height > before.height
       and @ladder.rungs[@height - 1].is_urgent
-      and reading >= @ladder.rungs[@height - 1].entry
+      and reading >= before.gap_at(@height - 1).entry
   }
 
   // An urgent level never has to wait.
   claim if succeeds {
     every i, rung in @ladder.rungs {
-      if rung.is_urgent and reading >= rung.entry { @height > i }
+      if rung.is_urgent and reading >= before.gap_at(i).entry { @height > i }
     }
   }
 
@@ -141,6 +167,7 @@ pub fn Tracker.observe(edit self, at: Moment, reading: F64) -> Change<Level>? fa
 
   from = @level()
   (reason, threshold) = @reason_for(target, stay_left)
+  for i in min(@height, target)..max(@height, target) { @bounces[i].cross(at, @ladder.widening) }
   @height = target
   @changed_at = at
   Change { from, to: @level(), at, reading, threshold, reason }
@@ -149,8 +176,8 @@ pub fn Tracker.observe(edit self, at: Moment, reading: F64) -> Change<Level>? fa
 // Returns the height that a reading calls for.
 fn Tracker.height_for(self, reading: F64) -> Size {
   var height = @height
-  while height < @ladder.rungs.size and reading >= @ladder.rungs[height].entry { height += 1 }
-  while height > 0 and reading <= @ladder.rungs[height - 1].exit { height -= 1 }
+  while height < @ladder.rungs.size and reading >= @gap_at(height).entry { height += 1 }
+  while height > 0 and reading <= @gap_at(height - 1).exit { height -= 1 }
   height
 }
 
@@ -170,6 +197,6 @@ fn Tracker.urgent_height_up_to(self, wanted: Size) -> Size {
 fn Tracker.reason_for(self, target: Size, stay_left: Duration) -> (Reason, F64) {
   require target <= @ladder.rungs.size, target != @height
 
-  if target < @height { return (:fell, @ladder.rungs[target].exit) }
-  (if stay_left > 0s { :urgent(stay_left) } else { :rose }, @ladder.rungs[target - 1].entry)
+  if target < @height { return (:fell, @gap_at(target).exit) }
+  (if stay_left > 0s { :urgent(stay_left) } else { :rose }, @gap_at(target - 1).entry)
 }

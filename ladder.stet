@@ -1,5 +1,7 @@
 // What the user declares, and the checks that it has to pass.
 
+import ./bounce { Widening }
+
 // A level above the bottom one, with the gap that separates it from the level below.
 pub data Rung<Level> {
   level: Level,
@@ -24,6 +26,29 @@ pub fn Rung.widest(self) -> Gap {
   Gap { exit: @min_exit else @exit, entry: @max_entry else @entry }
 }
 
+// Returns the gap after `step` of the `steps` that lead to its limits.
+internal fn Rung.gap_after(self, step: Int, steps: Int) -> Gap {
+  proved require is_sound_rung(self), 0 <= step <= steps
+
+  claim (@min_exit else @exit) <= result.exit <= @exit
+  claim @entry <= result.entry <= (@max_entry else @entry)
+  claim if step == 0 { result == Gap { exit: @exit, entry: @entry } }
+
+  if step == 0 { return Gap { exit: @exit, entry: @entry } }
+  widest = @widest()
+  if step == steps { return widest }
+
+  // Rounding could otherwise take a threshold just past its limit.
+  Gap {
+    exit: between(@exit, widest.exit, step, steps).clamp(widest.exit, @exit),
+    entry: between(@entry, widest.entry, step, steps).clamp(@entry, widest.entry),
+  }
+}
+
+fn between(from: F64, to: F64, step: Int, steps: Int) -> F64 {
+  from + (to - from) / F64(steps) * F64(step)
+}
+
 // Each number is a position in the list of rungs, counted from 0.
 pub type LadderError =
   | repeated_level(Int)
@@ -34,6 +59,7 @@ pub type LadderError =
   | limits_cross(Int)
   | negative_stay(Int)
   | negative_bottom_stay
+  | bad_widening
 
 pub LadderError is Shown {
   fn text(self) -> Text {
@@ -47,6 +73,7 @@ pub LadderError is Shown {
       :limits_cross(i) => "the limits would let rung {i}'s thresholds cross those of a rung below"
       :negative_stay(i) => "rung {i} has a negative minimum stay"
       :negative_bottom_stay => "the bottom level has a negative minimum stay"
+      :bad_widening => "widening needs reversals and steps of at least 1, and quick of at least 0s"
     }
   }
 }
@@ -57,8 +84,9 @@ pub type Ladder<Level: Owned + Copy + Equal> {
   pub readonly bottom: Level,
   pub readonly rungs: List<Rung<Level>>,
   pub readonly bottom_stay: Duration,
+  pub readonly widening: Widening,
 }
-  claim is_sound(@bottom, @rungs) and @bottom_stay >= 0s
+  claim is_sound(@bottom, @rungs) and @bottom_stay >= 0s and @widening.is_valid()
 
 // Checks a ladder, whose rungs are given from the lowest to the highest. `bottom_stay` is the
 // bottom level's minimum stay.
@@ -66,15 +94,18 @@ pub fn Ladder.new(
   take bottom: Level,
   rungs: [Rung<Level>],
   bottom_stay: Duration = 0s,
+  widening: Widening = Widening {},
 ) -> Ladder<Level> fails LadderError {
-  claim succeeds == (is_sound(old bottom, rungs) and bottom_stay >= 0s)
+  claim succeeds == (is_sound(old bottom, rungs) and bottom_stay >= 0s and widening.is_valid())
   claim if succeeds {
     identical(result.bottom, old bottom)
       and identical(result.rungs, rungs)
       and result.bottom_stay == bottom_stay
+      and result.widening == widening
   }
 
   if bottom_stay < 0s { fail :negative_bottom_stay }
+  if not widening.is_valid() { fail :bad_widening }
   for i, rung in rungs {
     invariant is_sound(bottom, rungs[..i])
 
@@ -89,7 +120,7 @@ pub fn Ladder.new(
     if not below.all(lower => lower.stays_clear_of(rung)) { fail :limits_cross(i) }
   }
 
-  Ladder { bottom, rungs, bottom_stay }
+  Ladder { bottom, rungs, bottom_stay, widening }
 }
 
 // Returns the level that's this many rungs above the bottom.

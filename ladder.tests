@@ -75,4 +75,9 @@ test "limits are checked against rungs that aren't neighbors" {
   expect Ladder.new(0, rungs) fails :limits_cross(2)
 }
 
+test "widening needs at least one reversal and one step" {
+  widening = each(Widening { reversals: 0 }, Widening { steps: 0 }, Widening { quick: -1us })
+  expect Ladder.new(Load.normal, [busy], widening: widening) fails :bad_widening
+}
+
 expect "{LadderError.exit_not_below_entry(2)}" == "rung 2 needs an exit that's below its entry"

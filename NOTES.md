@@ -21,3 +21,8 @@
 - A reading that a stay held back is forgotten. The first reading after the stay decides by itself.
 - A jump during a stay stops at the highest urgent level that it reaches, whose own stay then begins.
 - A jump past a level doesn't serve that level's stay.
+- One change that passes several gaps counts as a crossing of each. An urgent change counts too.
+- A slow reversal neither resets the count of quick ones nor interrupts the calm.
+- Time without any readings counts as calm, and so does time that a stay holds the level.
+- A steady reading can change the level, when a gap narrows past it.
+- An urgent level's entry widens like any other, if it's given a `max_entry`.

@@ -1,6 +1,6 @@
 // Decides how many steps one gap has widened by, from the times at which it was crossed.
 
-// When gaps widen. Each gap keeps its own count.
+// When gaps widen and narrow. Each gap keeps its own count.
 pub data Widening {
   // A reversal is quick if it crosses a gap no later than this after the last crossing. A minimum
   // stay delays reversals, so make this longer than the stays.
@@ -9,20 +9,50 @@ pub data Widening {
   reversals: Int = 3,
   // How many equal steps take a gap from its declared thresholds to its limits.
   steps: Int = 4,
+  // Each time that this passes without a quick reversal, a gap narrows by one step, and forgets
+  // the reversals that it had counted.
+  calm: Duration = 10m,
 }
 
-internal fn Widening.is_valid(self) -> Bool { @quick >= 0s and @reversals >= 1 and @steps >= 1 }
+internal fn Widening.is_valid(self) -> Bool {
+  @quick >= 0s and @reversals >= 1 and @steps >= 1 and @calm > 0s
+}
 
-// What one gap remembers.
+// What one gap remembers. Narrowing is worked out from the time and isn't stored, so it doesn't
+// depend on how often readings come.
 pub data Bounce {
   crossed_at: Moment? = none,
+  // The time of the last quick reversal. The next two fields are as that left them.
+  bounced_at: Moment? = none,
   // The quick reversals that haven't yet led to a step.
   reversals: Int = 0,
   step: Int = 0,
 }
 
 pub spec fn Bounce.fits(self, widening: Widening) -> Bool {
-  0 <= @reversals < widening.reversals and 0 <= @step <= widening.steps
+  widening.is_valid()
+    and 0 <= @reversals < widening.reversals
+    and 0 <= @step <= widening.steps
+    and (if @bounced_at is none { @step == 0 })
+}
+
+// Returns how many steps wide the gap is at a time.
+pub fn Bounce.step_at(self, at: Moment, widening: Widening) -> Int {
+  proved require @fits(widening)
+
+  claim 0 <= result <= @step
+  claim if @bounced_at is some(start) and at >= start {
+    result == max(@step - (at - start).micros() / widening.calm.micros(), 0)
+  }
+
+  max(@step - @calm_periods(at, widening), 0)
+}
+
+fn Bounce.calm_periods(self, at: Moment, widening: Widening) -> Int {
+  require widening.calm > 0s
+
+  start = @bounced_at else return 0
+  if at > start { (at - start) / widening.calm } else { 0 }
 }
 
 // Records a crossing. A gap is crossed upward and downward in turn, so each crossing but the first
@@ -32,14 +62,28 @@ pub fn Bounce.cross(edit self, at: Moment, widening: Widening) {
 
   spec before = old self
   spec is_quick = before.crossed_at is some(last) and at - last <= widening.quick
-  spec is_enough = is_quick and before.reversals + 1 == widening.reversals
+  spec was_calm = before.bounced_at is some(start) and at - start >= widening.calm
+  spec count = if was_calm { 1 } else { before.reversals + 1 }
+  spec step = before.step_at(at, widening)
 
   claim @fits(widening) and @crossed_at == at
-  claim @step == if is_enough { min(before.step + 1, widening.steps) } else { before.step }
+  claim if not is_quick { self == Bounce { ..before, crossed_at: at } }
+  claim if is_quick {
+    @bounced_at == at
+      and if count < widening.reversals {
+        @reversals == count and @step == step
+      } else {
+        @reversals == 0 and @step == min(step + 1, widening.steps)
+      }
+  }
 
   previous = @crossed_at
   @crossed_at = at
   if not (previous is some(last) and at - last <= widening.quick) { return }
+
+  if @calm_periods(at, widening) > 0 { @reversals = 0 }
+  @step = @step_at(at, widening)
+  @bounced_at = at
 
   @reversals += 1
   if @reversals == widening.reversals {

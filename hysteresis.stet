@@ -86,21 +86,22 @@ pub fn Tracker.stay_left(self, at: Moment) -> Duration {
   max(@ladder.min_stay_at(@height) - (at - start), 0s)
 }
 
-// Returns a level's thresholds as they now stand, or none for the bottom level or one that isn't on
-// the ladder.
-pub fn Tracker.gap(self, level: Level) -> Gap? {
+// Returns the thresholds that a level would have for a next reading at this time. It returns none
+// for the bottom level, and for one that isn't on the ladder.
+pub fn Tracker.gap(self, level: Level, at: Moment) -> Gap? {
   claim (result is not none) == @ladder.rungs.any(rung => rung.level == level)
   claim every i, rung in @ladder.rungs {
-    if rung.level == level { result == @gap_at(i) }
+    if rung.level == level { result == @gap_at(i, at) }
   }
 
-  @gap_at(try @ladder.rungs.find_where(rung => rung.level == level))
+  @gap_at(try @ladder.rungs.find_where(rung => rung.level == level), at)
 }
 
-fn Tracker.gap_at(self, i: Size) -> Gap {
+fn Tracker.gap_at(self, i: Size, at: Moment) -> Gap {
   require i < @ladder.rungs.size
 
-  @ladder.rungs[i].gap_after(@bounces[i].step, @ladder.widening.steps)
+  step = @bounces[i].step_at(at, @ladder.widening)
+  @ladder.rungs[i].gap_after(step, @ladder.widening.steps)
 }
 
 // Takes in a reading, and returns the change that it causes, if any. One change may pass several
@@ -129,7 +130,7 @@ pub fn Tracker.observe(edit self, at: Moment, reading: F64) -> Change<Level>? fa
 
   // A reading inside a gap leaves the level on the same side of it.
   claim every i in 0..@ladder.rungs.size {
-    if before.gap_at(i).exit < reading < before.gap_at(i).entry {
+    if before.gap_at(i, at).exit < reading < before.gap_at(i, at).entry {
       (@height > i) == (before.height > i)
     }
   }
@@ -137,8 +138,8 @@ pub fn Tracker.observe(edit self, at: Moment, reading: F64) -> Change<Level>? fa
   // Once the stay is over, any other reading puts the level on the reading's side.
   claim if succeeds and not is_held {
     every i in 0..@ladder.rungs.size {
-      (if reading >= before.gap_at(i).entry { @height > i })
-        and (if reading <= before.gap_at(i).exit { @height <= i })
+      (if reading >= before.gap_at(i, at).entry { @height > i })
+        and (if reading <= before.gap_at(i, at).exit { @height <= i })
     }
   }
 
@@ -146,13 +147,13 @@ pub fn Tracker.observe(edit self, at: Moment, reading: F64) -> Change<Level>? fa
   claim if is_held and @height != before.height {
     @height > before.height
       and @ladder.rungs[@height - 1].is_urgent
-      and reading >= before.gap_at(@height - 1).entry
+      and reading >= before.gap_at(@height - 1, at).entry
   }
 
   // An urgent level never has to wait.
   claim if succeeds {
     every i, rung in @ladder.rungs {
-      if rung.is_urgent and reading >= before.gap_at(i).entry { @height > i }
+      if rung.is_urgent and reading >= before.gap_at(i, at).entry { @height > i }
     }
   }
 
@@ -161,12 +162,12 @@ pub fn Tracker.observe(edit self, at: Moment, reading: F64) -> Change<Level>? fa
   @latest = at
 
   stay_left = @stay_left(at)
-  wanted = @height_for(reading)
+  wanted = @height_for(at, reading)
   target = if stay_left > 0s { @urgent_height_up_to(wanted) } else { wanted }
   if target == @height { return none }
 
   from = @level()
-  (reason, threshold) = @reason_for(target, stay_left)
+  (reason, threshold) = @reason_for(target, at, stay_left)
   for i in min(@height, target)..max(@height, target) { @bounces[i].cross(at, @ladder.widening) }
   @height = target
   @changed_at = at
@@ -174,10 +175,10 @@ pub fn Tracker.observe(edit self, at: Moment, reading: F64) -> Change<Level>? fa
 }
 
 // Returns the height that a reading calls for.
-fn Tracker.height_for(self, reading: F64) -> Size {
+fn Tracker.height_for(self, at: Moment, reading: F64) -> Size {
   var height = @height
-  while height < @ladder.rungs.size and reading >= @gap_at(height).entry { height += 1 }
-  while height > 0 and reading <= @gap_at(height - 1).exit { height -= 1 }
+  while height < @ladder.rungs.size and reading >= @gap_at(height, at).entry { height += 1 }
+  while height > 0 and reading <= @gap_at(height - 1, at).exit { height -= 1 }
   height
 }
 
@@ -194,9 +195,9 @@ fn Tracker.urgent_height_up_to(self, wanted: Size) -> Size {
 }
 
 // Says why the level is moving to this height, and which threshold it passes last.
-fn Tracker.reason_for(self, target: Size, stay_left: Duration) -> (Reason, F64) {
+fn Tracker.reason_for(self, target: Size, at: Moment, stay_left: Duration) -> (Reason, F64) {
   require target <= @ladder.rungs.size, target != @height
 
-  if target < @height { return (:fell, @gap_at(target).exit) }
-  (if stay_left > 0s { :urgent(stay_left) } else { :rose }, @gap_at(target - 1).entry)
+  if target < @height { return (:fell, @gap_at(target, at).exit) }
+  (if stay_left > 0s { :urgent(stay_left) } else { :rose }, @gap_at(target - 1, at).entry)
 }

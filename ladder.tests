@@ -75,8 +75,13 @@ test "limits are checked against rungs that aren't neighbors" {
   expect Ladder.new(0, rungs) fails :limits_cross(2)
 }
 
-test "widening needs at least one reversal and one step" {
-  widening = each(Widening { reversals: 0 }, Widening { steps: 0 }, Widening { quick: -1us })
+test "widening needs a reversal, a step and some calm" {
+  widening = each(
+    Widening { reversals: 0 },
+    Widening { steps: 0 },
+    Widening { quick: -1us },
+    Widening { calm: 0s },
+  )
   expect Ladder.new(Load.normal, [busy], widening: widening) fails :bad_widening
 }
 

@@ -1,5 +1,5 @@
 import hysteresis { Gap, Ladder, Rung, Tracker, Widening }
-import ./load { Load, busy, change_at, critical, levels_after }
+import ./load { Load, busy, change_at, critical, levels_after, second }
 
 const elastic_busy = Rung { ..busy, max_entry: 74.0, min_exit: 52.0 }
 const elastic_critical = Rung { ..critical, max_entry: 98.0 }
@@ -9,7 +9,7 @@ const one_step = Gap { exit: 58.0, entry: 71.0 }
 const widest = Gap { exit: 52.0, entry: 74.0 }
 
 fn elastic_tracker(rungs: [Rung<Load>] = [elastic_busy, elastic_critical]) -> Tracker<Load> {
-  widening = Widening { quick: 10s, reversals: 2, steps: 4 }
+  widening = Widening { quick: 10s, reversals: 2, steps: 4, calm: 100s }
   Tracker.new(Ladder.new(Load.normal, rungs, widening: widening))
 }
 
@@ -20,12 +20,16 @@ fn bounce(edit tracker: Tracker<Load>, times: [Int], high: F64 = 75.0) {
   }
 }
 
+fn gap_now(tracker: Tracker<Load>, level: Load) -> Gap? {
+  tracker.gap(level, tracker.latest else second(0))
+}
+
 test "a gap widens by a step on the second quick reversal, and not before" {
   var tracker = elastic_tracker()
   bounce(edit tracker, [0, 1])
-  expect tracker.gap(:busy) == declared
+  expect gap_now(tracker, :busy) == declared
   bounce(edit tracker, [2])
-  expect tracker.gap(:busy) == one_step
+  expect gap_now(tracker, :busy) == one_step
 }
 
 test "a widened gap holds readings that used to cross it" {
@@ -35,26 +39,26 @@ test "a widened gap holds readings that used to cross it" {
 
   // This widens the gap again, but is reported with the threshold that it passed.
   expect change_at(edit tracker, 6, 71.0).threshold == 71.0
-  expect tracker.gap(:busy) == Gap { exit: 56.0, entry: 72.0 }
+  expect gap_now(tracker, :busy) == Gap { exit: 56.0, entry: 72.0 }
 }
 
 test "a reversal is quick up to exactly the declared time" {
   (times, gap) = each(([0, 10, 20], one_step), ([0, 11, 22], declared))
   var tracker = elastic_tracker()
   bounce(edit tracker, times)
-  expect tracker.gap(:busy) == gap
+  expect gap_now(tracker, :busy) == gap
 }
 
 test "short spikes add up, even with slow reversals between them" {
   var tracker = elastic_tracker()
   bounce(edit tracker, [0, 1, 30, 31])
-  expect tracker.gap(:busy) == one_step
+  expect gap_now(tracker, :busy) == one_step
 }
 
 test "widening stops at the limits" {
   var tracker = elastic_tracker()
   bounce(edit tracker, List.filled_by(each(9, 100), i => i))
-  expect tracker.gap(:busy) == widest
+  expect gap_now(tracker, :busy) == widest
 }
 
 test "only the gaps that were crossed widen, and only on the sides that have limits" {
@@ -62,9 +66,49 @@ test "only the gaps that were crossed widen, and only on the sides that have lim
     each((75.0, Gap { exit: 80.0, entry: 90.0 }), (99.0, Gap { exit: 80.0, entry: 92.0 }))
   var tracker = elastic_tracker()
   bounce(edit tracker, [0, 1, 2], high)
-  expect tracker.gap(:busy) == one_step and tracker.gap(:critical) == gap
+  expect gap_now(tracker, :busy) == one_step and gap_now(tracker, :critical) == gap
 }
 
 test "the bottom level has no gap, and nor has one that isn't on the ladder" {
-  expect elastic_tracker([busy]).gap(each(Load.normal, Load.critical)) is none
+  expect elastic_tracker([busy]).gap(each(Load.normal, Load.critical), second(0)) is none
+}
+
+test "a gap narrows by a step for each full period of calm, back to what was declared" {
+  var tracker = elastic_tracker()
+  bounce(edit tracker, [0, 1, 2, 3, 4])
+  expect tracker.gap(:busy, second(104) - 1us) == Gap { exit: 56.0, entry: 72.0 }
+  expect tracker.gap(:busy, second(104)) == one_step
+  expect tracker.gap(:busy, second(204) - 1us) == one_step
+  expect tracker.gap(:busy, second(each(204, 500_000_000_000))) == declared
+}
+
+test "a steady reading changes the level once the gap has narrowed past it" {
+  var tracker = elastic_tracker()
+  bounce(edit tracker, [0, 1, 2])
+  expect levels_after(edit tracker, [(3, 59.0), (101, 59.0), (102, 59.0)])
+    == [:busy, :busy, :normal]
+}
+
+test "a slow reversal doesn't disturb the calm, but a quick one starts it again" {
+  (times, end) = each(([0, 1, 2, 50], 102), ([0, 1, 2, 50, 51], 151))
+  var tracker = elastic_tracker()
+  bounce(edit tracker, times)
+  expect tracker.gap(:busy, second(end - 1)) == one_step
+  expect tracker.gap(:busy, second(end)) == declared
+}
+
+test "calm forgets the reversals that were counted" {
+  (times, gap) = each(([0, 1, 99, 100], one_step), ([0, 1, 100, 101], declared))
+  var tracker = elastic_tracker()
+  bounce(edit tracker, times)
+  expect gap_now(tracker, :busy) == gap
+}
+
+test "a gap widens again from as far as it had narrowed" {
+  var tracker = elastic_tracker()
+  bounce(edit tracker, List.filled_by(100, i => i))
+  bounce(edit tracker, [400, 401])
+  expect gap_now(tracker, :busy) == one_step
+  bounce(edit tracker, [402])
+  expect gap_now(tracker, :busy) == Gap { exit: 56.0, entry: 72.0 }
 }

@@ -44,7 +44,7 @@ pub ReadingError is Shown {
 
 // Follows one series of readings up and down a ladder.
 pub type Tracker<Level: Owned + Copy + Equal> {
-  ladder: Ladder<Level>,
+  pub readonly ladder: Ladder<Level>,
   // One for each rung.
   bounces: List<Bounce>,
   // How many rungs above the bottom the level is. Gap i lies between heights i and i + 1.
@@ -59,6 +59,7 @@ pub type Tracker<Level: Owned + Copy + Equal> {
 
 // Starts at the bottom level.
 pub fn Tracker.new(take ladder: Ladder<Level>) -> Tracker<Level> {
+  claim identical(result.ladder, old ladder)
   claim result.changed_at is none and result.latest is none
   claim result.height == 0 and identical(result.level(), old ladder.bottom)
 
@@ -110,6 +111,9 @@ pub fn Tracker.observe(edit self, at: Moment, reading: F64) -> Change<Level>? fa
   spec before = old self
   spec is_held = before.stay_left(at) > 0s
 
+  claim never panics
+  claim terminates
+
   // Only a bad reading is refused, and it changes nothing.
   claim fails == (not reading.is_finite() or (before.latest is some(latest) and at < latest))
   claim if fails { identical(self, before) } else { @latest == at }
@@ -123,6 +127,23 @@ pub fn Tracker.observe(edit self, at: Moment, reading: F64) -> Change<Level>? fa
       and change.from != change.to
       and change.at == at
       and change.reading == reading
+  }
+
+  // Its reason and its threshold are the true ones.
+  claim if succeeds and result is some(change) {
+    match change.reason {
+      :rose => @height > before.height and not is_held
+      :urgent(cut) => @height > before.height and is_held and cut == before.stay_left(at)
+      :fell => @height < before.height
+    }
+  }
+
+  claim if succeeds and result is some(change) {
+    if @height > before.height {
+      change.threshold == before.gap_at(@height - 1, at).entry
+    } else {
+      change.threshold == before.gap_at(@height, at).exit
+    }
   }
 
   // Only a change starts a stay.

@@ -1,0 +1,68 @@
+// The rules that span several calls, worded in terms of what a caller sees. Nothing imports this.
+import ./hysteresis { Change, Ladder, Tracker }
+
+// Passes in any series of readings, good or bad, and returns the changes.
+pub fn follow(edit tracker: Tracker<Int>, readings: [(Moment, F64)]) -> List<Change<Int>> {
+  spec start = (old tracker).level()
+  spec ladder = old tracker.ladder
+
+  claim is_chain(start, result, tracker.level())
+  claim every i in 1..result.size { respects_stay(ladder, result[i - 1], result[i]) }
+
+  var changes = List<Change<Int>>()
+  for (at, reading) in readings {
+    invariant identical(tracker.ladder, ladder)
+    invariant is_chain(start, changes, tracker.level())
+    invariant if changes.size > 0 { tracker.changed_at == changes[changes.size - 1].at }
+    invariant every i in 1..changes.size { respects_stay(ladder, changes[i - 1], changes[i]) }
+
+    outcome = tracker.observe(at, reading) catch _ { continue }
+    if outcome is some(change) { changes.push(change) }
+  }
+
+  changes
+}
+
+// Every change starts where the previous one ended, and together they lead from `start` to `end`.
+spec fn is_chain(start: Int, changes: [Change<Int>], end: Int) -> Bool {
+  if changes.size == 0 { return start == end }
+  changes[0].from == start
+    and changes[changes.size - 1].to == end
+    and every i in 1..changes.size { changes[i].from == changes[i - 1].to }
+}
+
+// The level that `first` entered lasted its minimum stay, unless `next` went to an urgent one.
+spec fn respects_stay(ladder: Ladder<Int>, first: Change<Int>, next: Change<Int>) -> Bool {
+  lasted = next.at - first.at
+  (any rung in ladder.rungs { rung.level == next.to and rung.is_urgent })
+    or ((if first.to == ladder.bottom { lasted >= ladder.bottom_stay })
+      and every rung in ladder.rungs {
+        if rung.level == first.to { lasted >= rung.min_stay }
+      })
+}
+
+// Whatever a tracker has been through, a gap covers the declared one and is within its limits.
+pub proof fn gaps_keep_their_limits(tracker: Tracker<Int>, i: Size, at: Moment) {
+  require i < tracker.ladder.rungs.size
+
+  spec rung = tracker.ladder.rungs[i]
+
+  claim tracker.gap(rung.level, at) is some(gap)
+    and (rung.min_exit else rung.exit) <= gap.exit <= rung.exit
+    and rung.exit < rung.entry
+    and rung.entry <= gap.entry <= (rung.max_entry else rung.entry)
+}
+
+// Nor do the thresholds of two levels ever pass each other.
+pub proof fn thresholds_never_cross(tracker: Tracker<Int>, i: Size, j: Size, at: Moment) {
+  require i < j < tracker.ladder.rungs.size
+
+  spec lower = tracker.ladder.rungs[i]
+  spec upper = tracker.ladder.rungs[j]
+
+  claim tracker.gap(lower.level, at) is some(low)
+    and tracker.gap(upper.level, at) is some(high)
+    and low.entry < high.entry
+    and low.exit <= high.exit
+    and (low.entry <= high.exit) == (lower.entry <= upper.exit)
+}

@@ -55,7 +55,11 @@ pub type Tracker<Level: Owned + Copy + Equal> {
   pub readonly latest: Moment? = none,
 }
   claim @height <= @ladder.rungs.size and @bounces.size == @ladder.rungs.size
-  claim every each_gap in @bounces { each_gap.fits(@ladder.widening) }
+  claim every state in @bounces { state.fits(@ladder.widening) }
+  claim if @changed_at is some(changed) { @latest is some(latest) and changed <= latest }
+  claim every state in @bounces {
+    if state.bounced_at is some(bounced) { @changed_at is some(changed) and bounced <= changed }
+  }
 
 // Starts at the bottom level.
 pub fn Tracker.new(take ladder: Ladder<Level>) -> Tracker<Level> {

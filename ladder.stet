@@ -38,7 +38,7 @@ internal fn Rung.gap_after(self, step: Int, steps: Int) -> Gap {
   widest = @widest()
   if step == steps { return widest }
 
-  // Rounding could otherwise take a threshold just past its limit.
+  // Rounding or overflow could otherwise take a threshold past its limit.
   Gap {
     exit: between(@exit, widest.exit, step, steps).clamp(widest.exit, @exit),
     entry: between(@entry, widest.entry, step, steps).clamp(@entry, widest.entry),

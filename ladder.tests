@@ -86,3 +86,30 @@ test "widening needs a reversal, a step and some calm" {
 }
 
 expect "{LadderError.exit_not_below_entry(2)}" == "rung 2 needs an exit that's below its entry"
+
+test "each step is at least as wide as the last, whatever the rounding" (
+  a: F64,
+  b: F64,
+  c: F64,
+  d: F64,
+  count: u8,
+) {
+  if not [a, b, c, d].all(x => x.is_finite()) { return }
+  [lowest, exit, entry, highest] = [a, b, c, d].sorted_by(x => x) else panic("there are four")
+  if exit == entry { return }
+
+  rung = Rung { ..busy, entry, exit, max_entry: highest, min_exit: lowest }
+  steps = Int(count) + 1
+  for step in 0..steps {
+    gap = rung.gap_after(step, steps)
+    next = rung.gap_after(step + 1, steps)
+    expect next.exit <= gap.exit and gap.entry <= next.entry
+  }
+
+  expect rung.gap_after(steps, steps) == Gap { exit: lowest, entry: highest }
+}
+
+test "a limit that's too far away to subtract is reached in one step" {
+  rung = Rung { ..busy, exit: -1.5e308, entry: -1e308, max_entry: 1e308 }
+  expect rung.gap_after(1, 4) == Gap { exit: -1.5e308, entry: 1e308 }
+}

@@ -66,3 +66,50 @@ pub proof fn thresholds_never_cross(tracker: Tracker<Int>, i: Size, j: Size, at:
     and low.exit <= high.exit
     and (low.entry <= high.exit) == (lower.entry <= upper.exit)
 }
+
+// No gap stays wide for good. Once the level has been still for `calm` times `steps`, or if it has
+// never changed, every gap is as it was declared.
+pub proof fn calm_restores_every_gap(tracker: Tracker<Int>, i: Size, at: Moment) {
+  spec widening = tracker.ladder.widening
+
+  require i < tracker.ladder.rungs.size
+  require if tracker.changed_at is some(changed) {
+    (at - changed).micros() >= widening.calm.micros() * widening.steps
+  }
+
+  spec rung = tracker.ladder.rungs[i]
+
+  claim tracker.gap(rung.level, at) is some(gap)
+    and gap.exit == rung.exit
+    and gap.entry == rung.entry
+}
+
+// The package adds no flicker of its own. If the reading stays the same, the level never goes up
+// and then down, or down and then up, however the gaps widen and narrow in between.
+pub fn steady_reading_never_reverses(
+  edit tracker: Tracker<Int>,
+  reading: F64,
+  times: [Moment],
+) -> Bool {
+  claim result
+
+  var has_risen = false, has_fallen = false
+  for at in times {
+    invariant not (has_risen and has_fallen)
+    invariant if has_risen {
+      tracker.height > 0 and reading >= tracker.ladder.rungs[tracker.height - 1].entry
+    }
+
+    invariant if has_fallen {
+      tracker.height < tracker.ladder.rungs.size
+        and reading <= tracker.ladder.rungs[tracker.height].exit
+    }
+
+    height = tracker.height
+    _ = tracker.observe(at, reading) catch _ { continue }
+    if tracker.height > height { has_risen = true }
+    if tracker.height < height { has_fallen = true }
+  }
+
+  not (has_risen and has_fallen)
+}

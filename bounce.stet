@@ -85,8 +85,9 @@ pub fn Bounce.cross(edit self, at: Moment, widening: Widening) {
   @step = @step_at(at, widening)
   @bounced_at = at
 
-  @reversals += 1
-  if @reversals == widening.reversals {
+  if @reversals < widening.reversals - 1 {
+    @reversals += 1
+  } else {
     @reversals = 0
     if @step < widening.steps { @step += 1 }
   }

@@ -26,3 +26,4 @@
 - Time without any readings counts as calm, and so does time that a stay holds the level.
 - A steady reading can change the level, when a gap narrows past it.
 - An urgent level's entry widens like any other, if it's given a `max_entry`.
+- A limit so far from its threshold that the distance overflows an F64 is reached in one step.

@@ -1,2 +1,98 @@
 # hysteresis
-Turns noisy readings into your own ordered levels, without flicker.
+Turns noisy readings into your own ordered levels, such as normal, busy and critical, without
+flicker. Each level is entered at one threshold and left at a lower one, and lasts for a minimum
+stay. If the level keeps bouncing anyway, the gap between the two widens, and it narrows again after
+calm. The package reads no clock and does no input or output.
+
+Add it to a project with `stet add PATH/TO/THIS/FOLDER local/hysteresis`, and then:
+
+```stet
+import local/hysteresis { Ladder, Rung, Tracker }
+
+type Load = normal | busy | critical
+
+fn main() {
+  ladder = Ladder<Load>.new(:normal, [
+    Rung { level: :busy, entry: 70.0, exit: 60.0, max_entry: 78.0, min_exit: 52.0, min_stay: 30s },
+    Rung { level: :critical, entry: 90.0, exit: 80.0, min_stay: 2m, is_urgent: true },
+  ])
+
+  var tracker = Tracker.new(ladder)
+  for (second, reading) in [(0, 72.0), (5, 55.0), (10, 95.0), (200, 85.0), (210, 40.0)] {
+    if tracker.observe(Moment.from_seconds(second), reading) is some(change) {
+      Console.print("{second}s: {change.from} -> {change.to}, {change.reason} at {change.threshold}")
+    }
+  }
+}
+```
+```text
+0s: normal -> busy, rose at 70
+10s: busy -> critical, urgent(20s) at 90
+210s: critical -> normal, fell at 60
+```
+The dip at 5s falls within busy's stay, and the 85 is inside critical's gap. demo/main.stet shows a
+gap widening and narrowing over an hour. Run it with `stet run demo/main.stet`.
+
+## Declaring a ladder
+`Ladder.new(bottom, rungs, bottom_stay = 0s, widening = Widening {})` takes the bottom level, which
+has no thresholds, and a `Rung` for each level above it, lowest first. A level can be any value that
+you can copy and compare, such as a case, a Text or a number. If low readings are the bad ones, as
+with a battery, negate the readings and the thresholds.
+
+| Rung | Meaning | Default |
+|-|-|-|
+| `level` | Your own value | |
+| `entry` | A reading at or above this enters the level | |
+| `exit` | A reading at or below this leaves it | |
+| `min_stay` | How long the level lasts at least | `0s` |
+| `is_urgent` | Whether rising to it may cut a lower level's stay short | `false` |
+| `max_entry`, `min_exit` | How far widening may move each threshold. **Without a limit, it doesn't move** | none |
+
+| Widening | Meaning | Default |
+|-|-|-|
+| `quick` | A reversal is quick if it comes within this of the gap's last crossing. Make it longer than your stays, which delay reversals | `1m` |
+| `reversals` | How many quick reversals widen a gap by one step | 3 |
+| `steps` | How many equal steps lead from the declared thresholds to the limits | 4 |
+| `calm` | Each time that this passes without a quick reversal, the gap narrows by one step and its count starts again | `10m` |
+
+Each exit has to be below its entry. Going up the ladder, entries have to rise and exits mustn't
+fall. Gaps may overlap, but the limits mustn't let one threshold pass another, or two entries meet.
+Otherwise `Ladder.new` fails with a `LadderError` that names the rung, counting from 0.
+It compares every pair of rungs, which takes a few milliseconds for 1,000 of them. A reading takes
+constant time, plus a little for each gap that it lies beyond.
+
+## Following readings
+| Call | What it does |
+|-|-|
+| `Tracker.new(ladder)` | Starts at the bottom level, with no stay to serve |
+| `observe(at, reading)` | Returns a `Change { from, to, at, reading, threshold, reason }`, or none. The reason is `:rose`, `:fell` or `:urgent(time_cut)`. One change may pass several levels |
+| `level()` | Returns the current level |
+| `stay_left(at)` | Returns what remains of the stay. Only a reading changes the level, so if yours are rare, pass one in when this runs out |
+| `gap(level, at)` | Returns the level's `Gap { exit, entry }`, as far as it's widened at that time |
+
+`observe` fails with `:not_finite` for a NaN or an infinity, and with `:earlier_than(latest)` if time
+goes back. So one timestamp from far in the future shuts out the readings before it. The wall clock
+can jump, so for live readings take `began = Clock.now()` and `zero = Clock.monotonic()` once, and
+stamp each with `began + (Clock.monotonic() - zero)`.
+
+## What's proved
+For any ladder and any readings, where a gap is what `gap` returns at the time of the reading:
+- A reading inside a gap never changes the level across that gap. Once the stay is over, a reading
+  outside a gap always puts the level on its side of it.
+- A gap always covers the declared one and stays within its limits, and no threshold passes another.
+- A stay is only cut short by rising to an urgent level, and a reading that reaches an urgent level's
+  entry never waits.
+- Every change is reported with its true reason, and starts where the previous one ended.
+- A steady reading never makes the level reverse.
+- Once the level has been still for `calm` times `steps`, every gap is as declared.
+- Only a reading that isn't finite or is out of order is refused, and it changes nothing. `observe`
+  always ends, and never panics.
+- `Ladder.new` accepts exactly those rungs whose levels are distinct, whose thresholds and limits are
+  finite and in order, and whose stays aren't negative. Its check of the `Widening` is only tested.
+
+The proofs are checked with Int for the levels. The code only copies levels and compares them for
+equality, and other types are tested.
+
+One gap's count of reversals and steps is proved to follow the table above. That the tracker counts
+each crossing against the right gaps, and that the steps are equal in size, is only tested, by
+examples and against a plain version (tests/model.tests). So is which `LadderError` you get.

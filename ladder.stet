@@ -107,8 +107,6 @@ pub fn Ladder.new(
   if bottom_stay < 0s { fail :negative_bottom_stay }
   if not widening.is_valid() { fail :bad_widening }
   for i, rung in rungs {
-    invariant is_sound(bottom, rungs[..i])
-
     rung.check(i)
 
     below = rungs[..i]

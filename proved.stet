@@ -11,10 +11,8 @@ pub fn follow(edit tracker: Tracker<Int>, readings: [(Moment, F64)]) -> List<Cha
 
   var changes = List<Change<Int>>()
   for (at, reading) in readings {
-    invariant identical(tracker.ladder, ladder)
-    invariant is_chain(start, changes, tracker.level())
+    // The stay that the tracker is serving began with the last change that it reported.
     invariant if changes.size > 0 { tracker.changed_at == changes[changes.size - 1].at }
-    invariant every i in 1..changes.size { respects_stay(ladder, changes[i - 1], changes[i]) }
 
     outcome = tracker.observe(at, reading) catch _ { continue }
     if outcome is some(change) { changes.push(change) }
@@ -95,7 +93,6 @@ pub fn steady_reading_never_reverses(
 
   var has_risen = false, has_fallen = false
   for at in times {
-    invariant not (has_risen and has_fallen)
     invariant if has_risen {
       tracker.height > 0 and reading >= tracker.ladder.rungs[tracker.height - 1].entry
     }

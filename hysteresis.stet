@@ -87,6 +87,15 @@ pub fn Tracker.stay_left(self, at: Moment) -> Duration {
 
   claim (result > 0s) == (@changed_at is some(start) and at - start < stay)
 
+  // It's exact to the microsecond: the time served and the time left add up to the stay.
+  claim result >= 0s
+  claim if result > 0s and @changed_at is some(start) and at >= start {
+    (at - start).micros() + result.micros() == stay.micros()
+  }
+
+  // Waiting for that long leads to the stay's end, even from a time before it began.
+  claim if result > 0s and @changed_at is some(start) { result == stay - (at - start) }
+
   start = @changed_at else return 0s
   max(@ladder.min_stay_at(@height) - (at - start), 0s)
 }

@@ -8,6 +8,7 @@ pub fn follow(edit tracker: Tracker<Int>, readings: [(Moment, F64)]) -> List<Cha
 
   claim is_chain(start, result, tracker.level())
   claim every i in 1..result.size { respects_stay(ladder, result[i - 1], result[i]) }
+  claim every i in 1..result.size { reports_cut(ladder, result[i - 1], result[i]) }
 
   var changes = List<Change<Int>>()
   for (at, reading) in readings {
@@ -37,6 +38,23 @@ spec fn respects_stay(ladder: Ladder<Int>, first: Change<Int>, next: Change<Int>
       and every rung in ladder.rungs {
         if rung.level == first.to { lasted >= rung.min_stay }
       })
+}
+
+// The reason for `next` is :urgent just when it cut short the stay that `first` began, and then it
+// gives exactly the time that was cut.
+spec fn reports_cut(ladder: Ladder<Int>, first: Change<Int>, next: Change<Int>) -> Bool {
+  (if first.to == ladder.bottom { accounts_for(ladder.bottom_stay, first, next) })
+    and every rung in ladder.rungs {
+      if rung.level == first.to { accounts_for(rung.min_stay, first, next) }
+    }
+}
+
+spec fn accounts_for(stay: Duration, first: Change<Int>, next: Change<Int>) -> Bool {
+  lasted = next.at.micros() - first.at.micros()
+  match next.reason {
+    :urgent(cut) => lasted >= 0 and cut > 0s and lasted + cut.micros() == stay.micros()
+    :rose | :fell => lasted >= stay.micros()
+  }
 }
 
 // Whatever a tracker has been through, a gap covers the declared one and is within its limits.

@@ -37,6 +37,21 @@ test "an urgent level cuts a stay short, and says by how much" {
   expect (change.to, change.reason, change.threshold) == (:critical, :urgent(20s), 90.0)
 }
 
+test "what's left of a stay, and what's cut from it, are exact to the microsecond" {
+  left = each(1us, 400ms, 1s - 1us, 1s + 1us, 30s - 1us, 30s)
+  var tracker = tracker_of([slow_busy, urgent_critical])
+  began = second(7) + 123_456us
+  _ = tracker.observe(began, 75.0)
+  expect tracker.stay_left(began + 30s - left) == left
+  expect tracker.observe(began + 30s - left, 95.0)?.reason == :urgent(left)
+}
+
+test "asked about a time before the stay began, stay_left still counts to its end" {
+  var tracker = tracker_of([slow_busy])
+  _ = change_at(edit tracker, 10, 75.0)
+  expect tracker.stay_left(second(4)) == 36s
+}
+
 test "an urgent level that cuts nothing short just rose, and serves its own stay" {
   var tracker = tracker_of([slow_busy, urgent_critical])
   expect change_at(edit tracker, 0, 95.0).reason == :rose

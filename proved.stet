@@ -1,5 +1,5 @@
 // The rules that span several calls, worded in terms of what a caller sees. Nothing imports this.
-import ./hysteresis { Change, Ladder, Tracker }
+import ./hysteresis { Change, Ladder, Rung, Tracker, Widening }
 
 // Passes in any series of readings, good or bad, and returns the changes.
 pub fn follow(edit tracker: Tracker<Int>, readings: [(Moment, F64)]) -> List<Change<Int>> {
@@ -127,4 +127,19 @@ pub fn steady_reading_never_reverses(
   }
 
   not (has_risen and has_fallen)
+}
+
+// A ladder that declares only its levels and thresholds gets the defaults that README.md gives.
+pub fn plain_ladder(bottom: Int, level: Int, exit: F64, entry: F64) -> Ladder<Int> {
+  claim succeeds == (level != bottom and exit.is_finite() and entry.is_finite() and exit < entry)
+  claim if succeeds {
+    result.bottom_stay == 0s
+      and result.widening == Widening { quick: 1m, reversals: 3, steps: 4, calm: 10m }
+      and result.rungs[0].min_stay == 0s
+      and not result.rungs[0].is_urgent
+      and result.rungs[0].max_entry is none
+      and result.rungs[0].min_exit is none
+  }
+
+  Ladder.new(bottom, [Rung { level, entry, exit }])
 }

@@ -1,5 +1,5 @@
 // The ladder that the examples in these tests share.
-import hysteresis { Change, Ladder, Rung, Tracker }
+import hysteresis { Change, Gap, Ladder, Rung, Tracker }
 
 pub type Load = normal | busy | critical
 
@@ -25,4 +25,15 @@ pub fn levels_after(edit tracker: Tracker<Load>, readings: [(Int, F64)]) -> List
 
 pub fn change_at(edit tracker: Tracker<Load>, time: Int, reading: F64) -> Change<Load> {
   tracker.observe(second(time), reading) else panic("the level didn't change")
+}
+
+// Changes the level at each of these seconds, by a reading of `high` or of 0.
+pub fn bounce(edit tracker: Tracker<Load>, times: [Int], high: F64 = 75.0) {
+  for time in times {
+    _ = change_at(edit tracker, time, if tracker.level() == :normal { high } else { 0.0 })
+  }
+}
+
+pub fn gap_now(tracker: Tracker<Load>, level: Load) -> Gap? {
+  tracker.gap(level, tracker.latest else second(0))
 }

@@ -1,5 +1,5 @@
 import hysteresis { Gap, Ladder, Rung, Tracker, Widening }
-import ./load { Load, busy, change_at, critical, levels_after, second }
+import ./load { Load, bounce, busy, change_at, critical, gap_now, levels_after, second }
 
 const elastic_busy = Rung { ..busy, max_entry: 74.0, min_exit: 52.0 }
 const elastic_critical = Rung { ..critical, max_entry: 98.0 }
@@ -11,17 +11,6 @@ const widest = Gap { exit: 52.0, entry: 74.0 }
 fn elastic_tracker(rungs: [Rung<Load>] = [elastic_busy, elastic_critical]) -> Tracker<Load> {
   widening = Widening { quick: 10s, reversals: 2, steps: 4, calm: 100s }
   Tracker.new(Ladder.new(Load.normal, rungs, widening: widening))
-}
-
-// Changes the level at each of these seconds, by a reading of `high` or of 0.
-fn bounce(edit tracker: Tracker<Load>, times: [Int], high: F64 = 75.0) {
-  for time in times {
-    _ = change_at(edit tracker, time, if tracker.level() == :normal { high } else { 0.0 })
-  }
-}
-
-fn gap_now(tracker: Tracker<Load>, level: Load) -> Gap? {
-  tracker.gap(level, tracker.latest else second(0))
 }
 
 test "a gap widens by a step on the second quick reversal, and not before" {

@@ -41,9 +41,7 @@ pub fn Bounce.step_at(self, at: Moment, widening: Widening) -> Int {
   proved require @fits(widening)
 
   claim 0 <= result <= @step
-  claim if @bounced_at is some(start) and at >= start {
-    result == max(@step - (at - start).micros() / widening.calm.micros(), 0)
-  }
+  claim result == @step_left(at, widening)
 
   max(@step - @calm_periods(at, widening), 0)
 }
@@ -60,22 +58,7 @@ fn Bounce.calm_periods(self, at: Moment, widening: Widening) -> Int {
 pub fn Bounce.cross(edit self, at: Moment, widening: Widening) {
   proved require @fits(widening)
 
-  spec before = old self
-  spec is_quick = before.crossed_at is some(last) and at - last <= widening.quick
-  spec was_calm = before.bounced_at is some(start) and at - start >= widening.calm
-  spec count = if was_calm { 1 } else { before.reversals + 1 }
-  spec step = before.step_at(at, widening)
-
-  claim @fits(widening) and @crossed_at == at
-  claim if not is_quick { self == Bounce { ..before, crossed_at: at } }
-  claim if is_quick {
-    @bounced_at == at
-      and if count < widening.reversals {
-        @reversals == count and @step == step
-      } else {
-        @reversals == 0 and @step == min(step + 1, widening.steps)
-      }
-  }
+  claim @fits(widening) and @follows_crossing(old self, at, widening)
 
   previous = @crossed_at
   @crossed_at = at
@@ -90,5 +73,31 @@ pub fn Bounce.cross(edit self, at: Moment, widening: Widening) {
   } else {
     @reversals = 0
     if @step < widening.steps { @step += 1 }
+  }
+}
+
+// Whether this is what one crossing at this time makes of `before`.
+pub spec fn Bounce.follows_crossing(self, before: Bounce, at: Moment, widening: Widening) -> Bool {
+  is_quick = before.crossed_at is some(last) and at - last <= widening.quick
+  if not is_quick { return self == Bounce { ..before, crossed_at: at } }
+
+  was_calm = before.bounced_at is some(start) and at - start >= widening.calm
+  count = if was_calm { 1 } else { before.reversals + 1 }
+  step = before.step_left(at, widening)
+  @crossed_at == at
+    and @bounced_at == at
+    and if count < widening.reversals {
+      @reversals == count and @step == step
+    } else {
+      @reversals == 0 and @step == min(step + 1, widening.steps)
+    }
+}
+
+// The steps that remain at a time, once each full period of calm has taken one back.
+pub spec fn Bounce.step_left(self, at: Moment, widening: Widening) -> Int {
+  if @bounced_at is some(start) and at >= start and widening.calm > 0s {
+    max(@step - (at - start).micros() / widening.calm.micros(), 0)
+  } else {
+    @step
   }
 }

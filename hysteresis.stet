@@ -66,6 +66,9 @@ pub fn Tracker.new(take ladder: Ladder<Level>) -> Tracker<Level> {
   claim identical(result.ladder, old ladder)
   claim result.changed_at is none and result.latest is none
   claim result.height == 0 and identical(result.level(), old ladder.bottom)
+  claim every state in result.bounces {
+    state == Bounce { crossed_at: none, bounced_at: none, reversals: 0, step: 0 }
+  }
 
   bounces = List.filled(ladder.rungs.size, Bounce {})
   Tracker { ladder, bounces }
@@ -113,6 +116,12 @@ pub fn Tracker.gap(self, level: Level, at: Moment) -> Gap? {
 
 fn Tracker.gap_at(self, i: Size, at: Moment) -> Gap {
   require i < @ladder.rungs.size
+
+  // Each gap is as wide as its own crossings have made it.
+  claim result == @ladder.rungs[i].gap_after(
+    @bounces[i].step_left(at, @ladder.widening),
+    @ladder.widening.steps,
+  )
 
   step = @bounces[i].step_at(at, @ladder.widening)
   @ladder.rungs[i].gap_after(step, @ladder.widening.steps)
@@ -188,6 +197,15 @@ pub fn Tracker.observe(edit self, at: Moment, reading: F64) -> Change<Level>? fa
   claim if succeeds {
     every i, rung in @ladder.rungs {
       if rung.is_urgent and reading >= before.gap_at(i, at).entry { @height > i }
+    }
+  }
+
+  // A change counts as one crossing of each gap that it passes. Nothing else touches a gap.
+  claim every i, state in @bounces {
+    if (@height > i) != (before.height > i) {
+      state.follows_crossing(before.bounces[i], at, @ladder.widening)
+    } else {
+      state == before.bounces[i]
     }
   }
 

@@ -33,6 +33,9 @@ internal fn Rung.gap_after(self, step: Int, steps: Int) -> Gap {
   claim (@min_exit else @exit) <= result.exit <= @exit
   claim @entry <= result.entry <= (@max_entry else @entry)
   claim if step == 0 { result == Gap { exit: @exit, entry: @entry } }
+  claim if step > 0 and step == steps {
+    result == Gap { exit: @min_exit else @exit, entry: @max_entry else @entry }
+  }
 
   if step == 0 { return Gap { exit: @exit, entry: @entry } }
   widest = @widest()

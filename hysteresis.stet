@@ -45,8 +45,8 @@ pub ReadingError is Shown {
 // Follows one series of readings up and down a ladder.
 pub type Tracker<Level: Owned + Copy + Equal> {
   pub readonly ladder: Ladder<Level>,
-  // One for each rung.
-  bounces: List<Bounce>,
+  // One for each rung. The invariants in proved.stet read it.
+  internal readonly bounces: List<Bounce>,
   // How many rungs above the bottom the level is. Gap i lies between heights i and i + 1.
   pub readonly height: Size = 0,
   // The time of the last change. The level that a tracker starts at has no stay to serve.

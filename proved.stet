@@ -1,5 +1,5 @@
 // The rules that span several calls, worded in terms of what a caller sees. Nothing imports this.
-import ./hysteresis { Change, Ladder, Rung, Tracker, Widening }
+import ./hysteresis { Change, Gap, Ladder, Rung, Tracker, Widening }
 
 // Passes in any series of readings, good or bad, and returns the changes.
 pub fn follow(edit tracker: Tracker<Int>, readings: [(Moment, F64)]) -> List<Change<Int>> {
@@ -98,6 +98,80 @@ pub proof fn calm_restores_every_gap(tracker: Tracker<Int>, i: Size, at: Moment)
   claim tracker.gap(rung.level, at) is some(gap)
     and gap.exit == rung.exit
     and gap.entry == rung.entry
+}
+
+// A level that doesn't bounce isn't made harder to reach or leave. Until a gap itself has seen
+// enough quick reversals it's as declared, at any time and whatever happens to the other gaps.
+pub fn only_bouncing_widens(
+  ladder: Ladder<Int>,
+  i: Size,
+  readings: [(Moment, F64)],
+  asked_at: Moment,
+) -> Bool {
+  require i < ladder.rungs.size
+
+  claim result
+
+  var tracker = Tracker.new(ladder)
+  var crossed_at: Moment? = none
+  var quick_reversals = 0
+  for done, (at, reading) in readings {
+    invariant identical(tracker.ladder, ladder) and tracker.bounces[i].crossed_at == crossed_at
+    invariant 0 <= quick_reversals <= done
+    invariant if quick_reversals < ladder.widening.reversals {
+      tracker.bounces[i].step == 0 and tracker.bounces[i].reversals <= quick_reversals
+    }
+
+    was_above = tracker.height > i
+    _ = tracker.observe(at, reading) catch _ { continue }
+    if (tracker.height > i) == was_above { continue }
+    if crossed_at is some(last) and at - last <= ladder.widening.quick { quick_reversals += 1 }
+    crossed_at = at
+  }
+
+  rung = ladder.rungs[i]
+  quick_reversals >= ladder.widening.reversals
+    or tracker.gap(rung.level, asked_at) == Gap { exit: rung.exit, entry: rung.entry }
+}
+
+// Nor can a level keep bouncing while its gap has room to widen. After `reversals` times `steps`
+// quick reversals in a row, with no period of calm between them, the gap is at its limits.
+pub fn bouncing_reaches_the_limits(
+  edit tracker: Tracker<Int>,
+  i: Size,
+  readings: [(Moment, F64)],
+) -> Bool {
+  require i < tracker.ladder.rungs.size
+
+  claim result
+
+  rung = tracker.ladder.rungs[i]
+  widening = tracker.ladder.widening
+  var crossed_at: Moment? = none
+  var in_a_row = 0
+  for done, (at, reading) in readings {
+    invariant identical(tracker.ladder, old tracker.ladder) and 0 <= in_a_row <= done
+    invariant if crossed_at is not none { tracker.bounces[i].crossed_at == crossed_at }
+    invariant if in_a_row > 0 {
+      state = tracker.bounces[i]
+      state.bounced_at == crossed_at
+        and (state.step == widening.steps
+          or state.step * widening.reversals + state.reversals >= in_a_row)
+    }
+
+    was_above = tracker.height > i
+    _ = tracker.observe(at, reading) catch _ { continue }
+    if (tracker.height > i) == was_above { continue }
+    is_in_a_row =
+      crossed_at is some(last) and at - last <= widening.quick and at - last < widening.calm
+    in_a_row = if is_in_a_row { in_a_row + 1 } else { 0 }
+    crossed_at = at
+  }
+
+  if in_a_row / widening.reversals < widening.steps { return true }
+  crossed_at is some(last)
+    and tracker.gap(rung.level, last)
+      == Gap { exit: rung.min_exit else rung.exit, entry: rung.max_entry else rung.entry }
 }
 
 // The package adds no flicker of its own. If the reading stays the same, the level never goes up

@@ -15,7 +15,14 @@ pub data Widening {
 }
 
 internal fn Widening.is_valid(self) -> Bool {
+  claim result == @is_sound()
+
   @quick >= 0s and @reversals >= 1 and @steps >= 1 and @calm > 0s
+}
+
+// The settings that are accepted.
+pub spec fn Widening.is_sound(self) -> Bool {
+  @quick.micros() >= 0 and @reversals > 0 and @steps > 0 and @calm.micros() > 0
 }
 
 // What one gap remembers. Narrowing is worked out from the time and isn't stored, so it doesn't
@@ -30,7 +37,7 @@ pub data Bounce {
 }
 
 pub spec fn Bounce.fits(self, widening: Widening) -> Bool {
-  widening.is_valid()
+  widening.is_sound()
     and 0 <= @reversals < widening.reversals
     and 0 <= @step <= widening.steps
     and (if @bounced_at is none { @step == 0 })

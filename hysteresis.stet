@@ -140,6 +140,8 @@ pub fn Tracker.observe(edit self, at: Moment, reading: F64) -> Change<Level>? fa
   claim fails == (not reading.is_finite() or (before.latest is some(latest) and at < latest))
   claim if fails { identical(self, before) } else { @latest == at }
   claim identical(@ladder, before.ladder)
+  claim (fails :not_finite) == not reading.is_finite()
+  claim if fails :earlier_than(latest) { before.latest == latest }
 
   // Every change is reported, and runs from the level before the call to the level after it.
   claim if succeeds { (result is none) == (@height == before.height) }

@@ -89,7 +89,7 @@ pub type Ladder<Level: Owned + Copy + Equal> {
   pub readonly bottom_stay: Duration,
   pub readonly widening: Widening,
 }
-  claim is_sound(@bottom, @rungs) and @bottom_stay >= 0s and @widening.is_valid()
+  claim is_sound(@bottom, @rungs) and @bottom_stay >= 0s and @widening.is_sound()
 
 // Checks a ladder, whose rungs are given from the lowest to the highest. `bottom_stay` is the
 // bottom level's minimum stay.
@@ -99,12 +99,16 @@ pub fn Ladder.new(
   bottom_stay: Duration = 0s,
   widening: Widening = Widening {},
 ) -> Ladder<Level> fails LadderError {
-  claim succeeds == (is_sound(old bottom, rungs) and bottom_stay >= 0s and widening.is_valid())
+  claim succeeds == (is_sound(old bottom, rungs) and bottom_stay >= 0s and widening.is_sound())
   claim if succeeds {
     identical(result.bottom, old bottom)
       and identical(result.rungs, rungs)
       and result.bottom_stay == bottom_stay
       and result.widening == widening
+  }
+
+  claim if fails error {
+    is_true_error(error, old bottom, rungs, bottom_stay, widening)
   }
 
   if bottom_stay < 0s { fail :negative_bottom_stay }
@@ -190,4 +194,49 @@ pub spec fn is_sound_pair<Level>(lower: Rung<Level>, upper: Rung<Level>) -> Bool
   highest < upper.entry
     and lower.exit <= lowest
     and (if lower.entry <= upper.exit { highest <= lowest })
+}
+
+// An error names a fault that's really there, and the lowest rung that has one.
+spec fn is_true_error<Level: Equal>(
+  error: LadderError,
+  bottom: Level,
+  rungs: [Rung<Level>],
+  bottom_stay: Duration,
+  widening: Widening,
+) -> Bool {
+  match error {
+    :negative_bottom_stay => bottom_stay < 0s
+    :bad_widening => not widening.is_sound()
+    :repeated_level(i) => is_sound_below(bottom, rungs, i)
+      and (rungs[i].level == bottom or any j in 0..i { rungs[j].level == rungs[i].level })
+    :not_finite(i) => is_sound_below(bottom, rungs, i) and not is_finite_rung(rungs[i])
+    :exit_not_below_entry(i) => is_sound_below(bottom, rungs, i) and rungs[i].exit >= rungs[i].entry
+    :limit_inside_gap(i) => is_sound_below(bottom, rungs, i) and has_limit_inside(rungs[i])
+    :negative_stay(i) => is_sound_below(bottom, rungs, i) and rungs[i].min_stay < 0s
+    :out_of_order(i) => is_sound_below(bottom, rungs, i)
+      and any j in 0..i { not is_in_order(rungs[j], rungs[i]) }
+    :limits_cross(i) => is_sound_below(bottom, rungs, i)
+      and (every j in 0..i { is_in_order(rungs[j], rungs[i]) })
+      and any j in 0..i { not is_sound_pair(rungs[j], rungs[i]) }
+  }
+}
+
+spec fn is_sound_below<Level: Equal>(bottom: Level, rungs: [Rung<Level>], i: Int) -> Bool {
+  0 <= i < rungs.size and is_sound(bottom, rungs[..i])
+}
+
+spec fn is_finite_rung<Level>(rung: Rung<Level>) -> Bool {
+  rung.entry.is_finite()
+    and rung.exit.is_finite()
+    and (if rung.max_entry is some(limit) { limit.is_finite() })
+    and (if rung.min_exit is some(limit) { limit.is_finite() })
+}
+
+spec fn has_limit_inside<Level>(rung: Rung<Level>) -> Bool {
+  (rung.max_entry is some(highest) and highest < rung.entry)
+    or (rung.min_exit is some(lowest) and lowest > rung.exit)
+}
+
+spec fn is_in_order<Level>(lower: Rung<Level>, upper: Rung<Level>) -> Bool {
+  lower.entry < upper.entry and lower.exit <= upper.exit
 }

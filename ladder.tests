@@ -87,6 +87,20 @@ test "widening needs a reversal, a step and some calm" {
 
 expect "{LadderError.exit_not_below_entry(2)}" == "rung 2 needs an exit that's below its entry"
 
+test "each error's message names its rung and its fault" {
+  (error, start) = each(
+    (LadderError.repeated_level(2), "rung 2 repeats a level"),
+    (LadderError.not_finite(2), "rung 2 has a number that isn't finite"),
+    (LadderError.out_of_order(2), "rung 2 needs a higher entry"),
+    (LadderError.limit_inside_gap(2), "rung 2 has a max_entry below its entry"),
+    (LadderError.limits_cross(2), "the limits would let rung 2's thresholds cross"),
+    (LadderError.negative_stay(2), "rung 2 has a negative minimum stay"),
+    (LadderError.negative_bottom_stay, "the bottom level has a negative minimum stay"),
+    (LadderError.bad_widening, "widening needs reversals, steps and calm above 0"),
+  )
+  expect "{error}".starts_with(start)
+}
+
 test "each step is at least as wide as the last, whatever the rounding" (
   a: F64,
   b: F64,

@@ -74,3 +74,5 @@ test "readings may share a time, but can't go back" {
 
 expect "{ReadingError.earlier_than(second(0))}"
   == "the reading is earlier than the one before it, at 1970-01-01T00:00:00.000Z"
+
+expect "{ReadingError.not_finite}" == "the reading isn't a finite number"

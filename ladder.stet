@@ -1,5 +1,7 @@
 // What the user declares, and the checks that it has to pass.
 
+part proofs/steps
+
 import ./bounce { Widening }
 
 // A level above the bottom one, with the gap that separates it from the level below.

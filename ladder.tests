@@ -1,3 +1,5 @@
+import random
+
 type Load = normal | busy | critical
 
 const busy = Rung<Load> { level: :busy, entry: 70.0, exit: 60.0 }
@@ -121,6 +123,27 @@ test "each step is at least as wide as the last, whatever the rounding" (
   }
 
   expect rung.gap_after(steps, steps) == Gap { exit: lowest, entry: highest }
+}
+
+// The proof of this stops at a million, and at 1,000 steps.
+test "steps are equal at any scale, and however many there are" (seed: u32) {
+  var rng = random.new(seed)
+  scale = F64(10.0).powi(rng.between(-200, 200))
+  steps = 1 + rng.below(10.pow(rng.below(19)))
+  step = rng.below(steps + 1)
+
+  rung = Rung {
+    ..busy,
+    exit: -0.1 * scale,
+    entry: 0.3 * scale,
+    min_exit: -0.8 * scale,
+    max_entry: 0.9 * scale,
+  }
+
+  gap = rung.gap_after(step, steps)
+  part = F64(step) / F64(steps)
+  expect (gap.exit / scale - (-0.1 - 0.7 * part)).abs() <= 1e-14
+  expect (gap.entry / scale - (0.3 + 0.6 * part)).abs() <= 1e-14
 }
 
 test "a limit that's too far away to subtract is reached in one step" {

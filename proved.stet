@@ -1,5 +1,6 @@
 // The rules that span several calls, worded in terms of what a caller sees. Nothing imports this.
 import ./hysteresis { Change, Gap, Ladder, Rung, Tracker, Widening }
+import ./ladder { steps_are_in_order }
 
 // Passes in any series of readings, good or bad, and returns the changes.
 pub fn follow(edit tracker: Tracker<Int>, readings: [(Moment, F64)]) -> List<Change<Int>> {
@@ -81,6 +82,27 @@ pub proof fn thresholds_never_cross(tracker: Tracker<Int>, i: Size, j: Size, at:
     and low.entry < high.entry
     and low.exit <= high.exit
     and (low.entry <= high.exit) == (lower.entry <= upper.exit)
+}
+
+// Time alone never widens a gap, so a reading that would cross it now would also cross it later.
+pub proof fn waiting_never_widens(tracker: Tracker<Int>, i: Size, at: Moment, later: Moment) {
+  require i < tracker.ladder.rungs.size, at <= later
+
+  spec rung = tracker.ladder.rungs[i]
+
+  claim tracker.gap(rung.level, at) is some(gap)
+    and tracker.gap(rung.level, later) is some(next)
+    and gap.exit <= next.exit
+    and next.entry <= gap.entry
+
+  widening = tracker.ladder.widening
+  state = tracker.bounces[i]
+  steps_are_in_order(
+    rung,
+    state.step_left(later, widening),
+    state.step_left(at, widening),
+    widening.steps,
+  )
 }
 
 // No gap stays wide for good. Once the level has been still for `calm` times `steps`, or if it has

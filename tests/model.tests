@@ -1,7 +1,31 @@
-// Compares the package with a plain version, which works in whole numbers and lives through every
-// second, whether or not it has a reading.
+// Compares the package with a plain version, which works in whole units and lives through every
+// tick, whether or not it has a reading. A Scale says what those are in real times and numbers.
 import hysteresis { Change, Gap, Ladder, Reason, Rung, Tracker, Widening }
 import random
+
+data Scale { start: Moment, tick: Duration, zero: Int, unit: F64 }
+
+fn Scale.time(self, ticks: Int) -> Moment { @start + @tick * ticks }
+fn Scale.value(self, units: Int) -> F64 { F64(units - @zero) * @unit }
+
+// Each unit is a power of two, so that steps aren't rounded and the answers have to match exactly.
+fn random_scale(edit rng: random.Rng) -> Scale {
+  starts = [0s, 123_457us, -90s, -1_000_001us, 24h * 365 * 18_000, -24h * 365 * 18_000]
+  Scale {
+    start: Moment.epoch() + one_of(edit rng, starts),
+    tick: one_of(edit rng, [1s, 1us, 1ms, 333_333us, 1_700_001us, 1h]),
+    zero: one_of(edit rng, [0, 30, 1000, -(1 << 40)]),
+    unit: F64(1.0).ldexp(one_of(edit rng, [0, -3, -7, -60, -1000, 900])),
+  }
+}
+
+fn one_of<T: Copy>(edit rng: random.Rng, choices: [T]) -> T { choices[rng.below(choices.size)] }
+
+// A whole number of units, or with a nudge of -1 or 1, a number just below or above that.
+data Reading { units: Int, nudge: Int, value: F64 }
+
+fn Reading.reaches(self, entry: Int) -> Bool { (@units, @nudge) >= (entry, 0) }
+fn Reading.is_above(self, exit: Int) -> Bool { (@units, @nudge) > (exit, 0) }
 
 // Each step moves the entry up by `up`, and the exit down by `down`.
 data PlainRung { exit: Int, entry: Int, down: Int, up: Int, stay: Int, is_urgent: Bool }
@@ -9,6 +33,7 @@ data PlainRung { exit: Int, entry: Int, down: Int, up: Int, stay: Int, is_urgent
 data PlainGap { since_crossed: Int? = none, calm_for: Int = 0, reversals: Int = 0, step: Int = 0 }
 
 data Model {
+  scale: Scale,
   rungs: List<PlainRung>,
   gaps: List<PlainGap>,
   bottom_stay: Int,
@@ -28,7 +53,7 @@ fn Model.tick(edit self) {
   @now += 1
   if @stay_left > 0 { @stay_left -= 1 }
   for edit gap in @gaps {
-    gap.since_crossed = gap.since_crossed.map(seconds => seconds + 1)
+    gap.since_crossed = gap.since_crossed.map(ticks => ticks + 1)
     gap.calm_for += 1
     if gap.calm_for == @calm {
       gap.calm_for = 0
@@ -40,7 +65,7 @@ fn Model.tick(edit self) {
 
 fn Model.cross(edit self, i: Int) {
   edit gap = @gaps[i]
-  if gap.since_crossed is some(seconds) and seconds <= @quick {
+  if gap.since_crossed is some(ticks) and ticks <= @quick {
     gap.calm_for = 0
     gap.reversals = (gap.reversals + 1) % @reversals
     if gap.reversals == 0 { gap.step = min(gap.step + 1, @steps) }
@@ -49,20 +74,20 @@ fn Model.cross(edit self, i: Int) {
   gap.since_crossed = 0
 }
 
-fn Model.observe(edit self, reading: Int) -> Change<Int>? {
+fn Model.observe(edit self, reading: Reading) -> Change<Int>? {
   from = @level
   var to = 0
   for i, rung in @rungs {
     is_held = @stay_left > 0
-    keeps = i < from and (is_held or reading > @exit(i))
-    enters = reading >= @entry(i) and (rung.is_urgent or not is_held)
+    keeps = i < from and (is_held or reading.is_above(@exit(i)))
+    enters = reading.reaches(@entry(i)) and (rung.is_urgent or not is_held)
     if keeps or enters { to = i + 1 }
   }
 
   if to == from { return none }
   threshold = if to > from { @entry(to - 1) } else { @exit(to) }
   reason: Reason = if @stay_left > 0 {
-    :urgent(@stay_left * 1s)
+    :urgent(@scale.tick * @stay_left)
   } else if to > from {
     :rose
   } else {
@@ -78,9 +103,9 @@ fn Model.observe(edit self, reading: Int) -> Change<Int>? {
   Change {
     from,
     to,
-    at: Moment.from_seconds(@now),
-    reading: F64(reading),
-    threshold: F64(threshold),
+    at: @scale.time(@now),
+    reading: reading.value,
+    threshold: @scale.value(threshold),
     reason,
   }
 }
@@ -90,22 +115,28 @@ fn Model.tracker(self) -> Tracker<Int> {
     plain = @rungs[i]
     Rung<Int> {
       level: i + 1,
-      entry: F64(plain.entry),
-      exit: F64(plain.exit),
-      min_stay: plain.stay * 1s,
+      entry: @scale.value(plain.entry),
+      exit: @scale.value(plain.exit),
+      min_stay: @scale.tick * plain.stay,
       is_urgent: plain.is_urgent,
-      max_entry: if plain.up > 0 { F64(plain.entry + plain.up * @steps) } else { none },
-      min_exit: if plain.down > 0 { F64(plain.exit - plain.down * @steps) } else { none },
+      max_entry: if plain.up > 0 { @scale.value(plain.entry + plain.up * @steps) } else { none },
+      min_exit: if plain.down > 0 { @scale.value(plain.exit - plain.down * @steps) } else { none },
     }
   })
 
-  widening = Widening { quick: @quick * 1s, reversals: @reversals, steps: @steps, calm: @calm * 1s }
-  Tracker.new(Ladder<Int>.new(0, rungs, @bottom_stay * 1s, widening))
+  widening = Widening {
+    quick: @scale.tick * @quick,
+    reversals: @reversals,
+    steps: @steps,
+    calm: @scale.tick * @calm,
+  }
+
+  Tracker.new(Ladder<Int>.new(0, rungs, @scale.tick * @bottom_stay, widening))
 }
 
 // Entries are 20 apart, and no threshold moves by more than 6. The gaps are either all apart, or
 // each overlaps the next.
-fn random_model(edit rng: random.Rng) -> Model {
+fn random_model(edit rng: random.Rng, scale: Scale) -> Model {
   width = if rng.below(2) == 0 { 4 } else { 24 }
   var rungs = List<PlainRung>()
   for i in 0..=rng.below(4) {
@@ -120,6 +151,7 @@ fn random_model(edit rng: random.Rng) -> Model {
   }
 
   Model {
+    scale,
     gaps: List.filled(rungs.size, PlainGap {}),
     rungs,
     bottom_stay: rng.below(4),
@@ -130,22 +162,63 @@ fn random_model(edit rng: random.Rng) -> Model {
   }
 }
 
+// Half of the readings are at a threshold as it stands, or at one of the two closest F64s.
+fn Model.random_reading(self, edit rng: random.Rng) -> Reading {
+  i = rng.below(@rungs.size)
+  anywhere = rng.between(@rungs[0].exit - 15, @rungs[@rungs.size - 1].entry + 15)
+  units = one_of(edit rng, [anywhere, anywhere, @entry(i), @exit(i)])
+  nudge = one_of(edit rng, [-1, 0, 0, 1])
+  exact = @scale.value(units)
+  value = if nudge == 0 { exact } else { exact.nextafter(F64(nudge) * F64.infinity()) }
+  Reading { units, nudge, value }
+}
+
+fn Model.pause(edit self, edit rng: random.Rng) {
+  ticks = if rng.below(20) == 0 { rng.below(60) } else { rng.below(3) }
+  for _ in 0..ticks { @tick() }
+}
+
+fn Model.gap(self, i: Int) -> Gap {
+  Gap { exit: @scale.value(@exit(i)), entry: @scale.value(@entry(i)) }
+}
+
 test "a tracker agrees with the plain version" (seed: u32) {
   var rng = random.new(seed)
-  var model = random_model(edit rng)
+  scale = random_scale(edit rng)
+  var model = random_model(edit rng, scale)
   var tracker = model.tracker()
   for _ in 0..300 {
-    pause = if rng.below(20) == 0 { rng.below(60) } else { rng.below(3) }
-    for _ in 0..pause { model.tick() }
+    model.pause(edit rng)
+    at = scale.time(model.now)
+    expect tracker.stay_left(at) == scale.tick * model.stay_left
+    for i in 0..model.rungs.size { expect tracker.gap(i + 1, at) == model.gap(i) }
 
-    at = Moment.from_seconds(model.now)
-    expect tracker.stay_left(at) == model.stay_left * 1s
-    for i in 0..model.rungs.size {
-      expect tracker.gap(i + 1, at) == Gap { exit: F64(model.exit(i)), entry: F64(model.entry(i)) }
-    }
-
-    reading = rng.below(20 * model.rungs.size + 30) - 5
-    expect tracker.observe(at, F64(reading)) == model.observe(reading)
+    reading = model.random_reading(edit rng)
+    expect tracker.observe(at, reading.value) == model.observe(reading)
     expect tracker.level() == model.level
+  }
+}
+
+// Tenths and hundredths aren't exact in an F64, so here a threshold may be off by a rounding, and
+// the readings keep clear of that.
+test "a tracker agrees with the plain version on decimal thresholds" (seed: u32) {
+  var rng = random.new(seed)
+  scale = Scale { ..random_scale(edit rng), zero: 30, unit: one_of(edit rng, [0.1, 0.01, 3.7]) }
+  var model = random_model(edit rng, scale)
+  var tracker = model.tracker()
+  for _ in 0..300 {
+    model.pause(edit rng)
+    units = model.random_reading(edit rng).units
+    nudge = one_of(edit rng, [-1, 1])
+    reading = Reading { units, nudge, value: scale.value(units) + F64(nudge) * 1e-9 }
+
+    found = tracker.observe(scale.time(model.now), reading.value)
+    expected = model.observe(reading)
+    if found is some(change) and expected is some(plain) {
+      expect (change.threshold - plain.threshold).abs() <= 1e-12
+      expect Change { ..change, threshold: plain.threshold } == plain
+    } else {
+      expect found == expected
+    }
   }
 }

@@ -1,6 +1,6 @@
 // Compares the package with a plain version, which works in whole units and lives through every
 // tick, whether or not it has a reading. A Scale says what those are in real times and numbers.
-import hysteresis { Change, Gap, Ladder, Reason, Rung, Tracker, Widening }
+import hysteresis { Change, Gap, Ladder, ReadingError, Reason, Rung, Tracker, Widening }
 import random
 
 data Scale { start: Moment, tick: Duration, zero: Int, unit: F64 }
@@ -42,6 +42,7 @@ data Model {
   steps: Int,
   calm: Int,
   now: Int = 0,
+  latest: Int? = none,
   level: Int = 0,
   stay_left: Int = 0,
 }
@@ -75,6 +76,7 @@ fn Model.cross(edit self, i: Int) {
 }
 
 fn Model.observe(edit self, reading: Reading) -> Change<Int>? {
+  @latest = @now
   from = @level
   var to = 0
   for i, rung in @rungs {
@@ -182,6 +184,19 @@ fn Model.gap(self, i: Int) -> Gap {
   Gap { exit: @scale.value(@exit(i)), entry: @scale.value(@entry(i)) }
 }
 
+// Returns a reading that has to be refused, and why. The model is never told of it.
+fn Model.bad_reading(self, edit rng: random.Rng) -> (Moment, F64, ReadingError) {
+  if @latest is some(ticks) and rng.below(2) == 0 {
+    latest = @scale.time(ticks)
+    early_by = one_of(edit rng, [1us, @scale.tick, @scale.tick * 100])
+    return (latest - early_by, @random_reading(edit rng).value, :earlier_than(latest))
+  }
+
+  // Its time has to be forgotten, even if that's far in the future.
+  at = @scale.time(@now + one_of(edit rng, [-100, 0, 1, 100_000]))
+  (at, one_of(edit rng, [0.0 / 0.0, F64.infinity(), -F64.infinity()]), :not_finite)
+}
+
 test "a tracker agrees with the plain version" (seed: u32) {
   var rng = random.new(seed)
   scale = random_scale(edit rng)
@@ -189,6 +204,11 @@ test "a tracker agrees with the plain version" (seed: u32) {
   var tracker = model.tracker()
   for _ in 0..300 {
     model.pause(edit rng)
+    while rng.below(5) == 0 {
+      (bad_at, bad_value, error) = model.bad_reading(edit rng)
+      expect tracker.observe(bad_at, bad_value) fails found and found == error
+    }
+
     at = scale.time(model.now)
     expect tracker.stay_left(at) == scale.tick * model.stay_left
     for i in 0..model.rungs.size { expect tracker.gap(i + 1, at) == model.gap(i) }

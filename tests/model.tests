@@ -136,22 +136,63 @@ fn Model.tracker(self) -> Tracker<Int> {
   Tracker.new(Ladder<Int>.new(0, rungs, @scale.tick * @bottom_stay, widening))
 }
 
+fn random_rung(edit rng: random.Rng, exit: Int, entry: Int) -> PlainRung {
+  PlainRung {
+    exit,
+    entry,
+    down: rng.below(3),
+    up: rng.below(3),
+    stay: rng.below(2) * rng.below(8),
+    is_urgent: rng.below(3) == 0,
+  }
+}
+
 // Entries are 20 apart, and no threshold moves by more than 6. The gaps are either all apart, or
 // each overlaps the next.
-fn random_model(edit rng: random.Rng, scale: Scale) -> Model {
+fn roomy_rungs(edit rng: random.Rng) -> List<PlainRung> {
   width = if rng.below(2) == 0 { 4 } else { 24 }
   var rungs = List<PlainRung>()
   for i in 0..=rng.below(4) {
-    rungs.push(PlainRung {
-      exit: 20 * i + 30 - width,
-      entry: 20 * i + 30,
-      down: rng.below(3),
-      up: rng.below(3),
-      stay: rng.below(2) * rng.below(8),
-      is_urgent: rng.below(3) == 0,
-    })
+    rungs.push(random_rung(edit rng, 20 * i + 30 - width, 20 * i + 30))
   }
 
+  rungs
+}
+
+// Each gap shares an exit with the one below, touches it, or lies anywhere close to it.
+fn crowded_rungs(edit rng: random.Rng, steps: Int) -> List<PlainRung> {
+  var rungs: List<PlainRung> = [random_rung(edit rng, 26, 27 + rng.below(4))]
+  for _ in 0..30 {
+    lower = rungs[rungs.size - 1]
+    exit = one_of(edit rng, [lower.exit, lower.entry, rng.between(lower.exit, lower.entry + 8)])
+    rung = random_rung(edit rng, exit, max(exit, lower.entry) + 1 + rng.below(8))
+    if rungs.size < 5 and rungs.all(below => keep_their_order(below, rung, steps)) {
+      rungs.push(rung)
+    }
+  }
+
+  rungs
+}
+
+// Tries both gaps at every step, to see whether a threshold could pass another or the entries meet.
+fn keep_their_order(lower: PlainRung, upper: PlainRung, steps: Int) -> Bool {
+  for a in 0..=steps {
+    for b in 0..=steps {
+      low_exit = lower.exit - lower.down * a
+      low_entry = lower.entry + lower.up * a
+      high_exit = upper.exit - upper.down * b
+      high_entry = upper.entry + upper.up * b
+      if low_entry >= high_entry or low_exit > high_exit { return false }
+      if (low_entry > high_exit) != (lower.entry > upper.exit) { return false }
+    }
+  }
+
+  true
+}
+
+fn random_model(edit rng: random.Rng, scale: Scale) -> Model {
+  steps = 1 + rng.below(3)
+  rungs = if rng.below(2) == 0 { roomy_rungs(edit rng) } else { crowded_rungs(edit rng, steps) }
   Model {
     scale,
     gaps: List.filled(rungs.size, PlainGap {}),
@@ -159,7 +200,7 @@ fn random_model(edit rng: random.Rng, scale: Scale) -> Model {
     bottom_stay: rng.below(4),
     quick: rng.below(10),
     reversals: 1 + rng.below(3),
-    steps: 1 + rng.below(3),
+    steps,
     calm: 1 + rng.below(20),
   }
 }
@@ -197,16 +238,19 @@ fn Model.bad_reading(self, edit rng: random.Rng) -> (Moment, F64, ReadingError) 
   (at, one_of(edit rng, [0.0 / 0.0, F64.infinity(), -F64.infinity()]), :not_finite)
 }
 
-test "a tracker agrees with the plain version" (seed: u32) {
+// Runs a tracker beside the plain version, and returns the rare cases that came up.
+fn compare(seed: u32) -> Set<RareCase> {
   var rng = random.new(seed)
   scale = random_scale(edit rng)
   var model = random_model(edit rng, scale)
   var tracker = model.tracker()
+  var seen = Set<RareCase>()
   for _ in 0..300 {
     model.pause(edit rng)
     while rng.below(5) == 0 {
       (bad_at, bad_value, error) = model.bad_reading(edit rng)
       expect tracker.observe(bad_at, bad_value) fails found and found == error
+      seen.add(if error is :not_finite { :not_finite } else { :too_early })
     }
 
     at = scale.time(model.now)
@@ -214,9 +258,41 @@ test "a tracker agrees with the plain version" (seed: u32) {
     for i in 0..model.rungs.size { expect tracker.gap(i + 1, at) == model.gap(i) }
 
     reading = model.random_reading(edit rng)
-    expect tracker.observe(at, reading.value) == model.observe(reading)
+    change = model.observe(reading)
+    expect tracker.observe(at, reading.value) == change
     expect tracker.level() == model.level
+    if change is some(made) { model.note_rare_cases(made, reading, edit seen) }
   }
+
+  seen
+}
+
+type RareCase =
+  | not_finite
+  | too_early
+  | cut_under_a_second
+  | fell_at_shared_exit
+  | moved_where_gaps_touch
+  | moved_where_widened_gaps_meet
+
+fn Model.note_rare_cases(self, change: Change<Int>, reading: Reading, edit seen: Set<RareCase>) {
+  if change.reason is :urgent(cut) and cut < 1s { seen.add(:cut_under_a_second) }
+  for i in 1..@rungs.size {
+    if reading.units != @exit(i) or reading.nudge != 0 { continue }
+    if @exit(i) == @exit(i - 1) and change.from > i { seen.add(:fell_at_shared_exit) }
+    if @exit(i) == @entry(i - 1) {
+      were_apart = @rungs[i].exit > @rungs[i - 1].entry
+      seen.add(if were_apart { :moved_where_widened_gaps_meet } else { :moved_where_gaps_touch })
+    }
+  }
+}
+
+test "a tracker agrees with the plain version" (seed: u32) { _ = compare(seed) }
+
+test "the comparison reaches each of the rare cases in several runs" {
+  var runs = List<Set<RareCase>>()
+  for seed in 0..200 { runs.push(compare(u32(seed))) }
+  for rare in RareCase.all { expect runs.count(seen => seen.has(rare)) >= 3 }
 }
 
 // Tenths and hundredths aren't exact in an F64, so here a threshold may be off by a rounding, and
@@ -239,6 +315,34 @@ test "a tracker agrees with the plain version on decimal thresholds" (seed: u32)
       expect Change { ..change, threshold: plain.threshold } == plain
     } else {
       expect found == expected
+    }
+  }
+}
+
+test "two small rungs are accepted just when no widening could put them out of order" {
+  var rungs = List<PlainRung>()
+  for exit in 0..5 {
+    for entry in exit + 1..=5 {
+      for moves in 0..9 {
+        rungs.push(PlainRung {
+          exit,
+          entry,
+          down: moves / 3,
+          up: moves % 3,
+          stay: 0,
+          is_urgent: false,
+        })
+      }
+    }
+  }
+
+  var rng = random.new(1)
+  var model = random_model(edit rng, random_scale(edit rng))
+  model.steps = 1
+  for lower in rungs {
+    for upper in rungs {
+      model.rungs = [lower, upper]
+      expect (model.tracker() succeeds) == keep_their_order(lower, upper, 1)
     }
   }
 }

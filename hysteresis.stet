@@ -43,6 +43,9 @@ pub ReadingError is Shown {
 }
 
 // Follows one series of readings up and down a ladder.
+//
+// The sizes are in a `where` as well as a claim. An importer's release proves each index again for
+// its own type of level, without the type's claims. test/importer.sh checks that it can.
 pub type Tracker<Level: Owned + Copy + Equal> {
   pub readonly ladder: Ladder<Level>,
   // One for each rung. The invariants in proved.stet read it.
@@ -53,7 +56,7 @@ pub type Tracker<Level: Owned + Copy + Equal> {
   pub readonly changed_at: Moment? = none,
   // The time of the last reading that was accepted.
   pub readonly latest: Moment? = none,
-}
+} where height <= ladder.rungs.size and bounces.size == ladder.rungs.size
   claim @height <= @ladder.rungs.size and @bounces.size == @ladder.rungs.size
   claim every state in @bounces { state.fits(@ladder.widening) }
   claim if @changed_at is some(changed) { @latest is some(latest) and changed <= latest }
@@ -230,6 +233,8 @@ pub fn Tracker.observe(edit self, at: Moment, reading: F64) -> Change<Level>? fa
 
 // Returns the height that a reading calls for.
 fn Tracker.height_for(self, at: Moment, reading: F64) -> Size {
+  claim result <= @ladder.rungs.size
+
   var height = @height
   while height < @ladder.rungs.size and reading >= @gap_at(height, at).entry { height += 1 }
   while height > 0 and reading <= @gap_at(height - 1, at).exit { height -= 1 }
@@ -240,6 +245,8 @@ fn Tracker.height_for(self, at: Moment, reading: F64) -> Size {
 // or the current height if there isn't one.
 fn Tracker.urgent_height_up_to(self, wanted: Size) -> Size {
   require wanted <= @ladder.rungs.size
+
+  claim result <= @ladder.rungs.size
 
   for i in reverse @height..wanted {
     if @ladder.rungs[i].is_urgent { return i + 1 }

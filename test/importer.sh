@@ -1,0 +1,46 @@
+#!/bin/sh
+# Releases programs that add this package, as a user would, and compares what they print. The
+# package's own proofs don't show that this works, since each release checks its own type of level.
+set -eu
+
+package=$PWD
+work=$(mktemp -d)
+trap 'rm -rf "$work"' EXIT
+
+# Prints README.md's first code block in this language.
+block() {
+  awk -v fence="\`\`\`$1" '$0 == fence { on = 1; next } on && $0 == "```" { exit } on' "$package/README.md"
+}
+
+stet new "$work/user" tool empty > /dev/null
+cd "$work/user"
+stet add "$package" local/hysteresis > /dev/null
+rm -f src/main.tests
+
+release_and_compare() {
+  test -s ../expected
+  stet release
+  out/main > ../printed
+  diff ../expected ../printed
+}
+
+block stet > src/main.stet
+block text > ../expected
+release_and_compare
+
+# The calls that the example leaves out, with levels that own memory.
+cat > src/main.stet <<'END'
+import local/hysteresis { Ladder, Rung, Tracker }
+
+fn main() {
+  wet = Rung<Text> { level: "wet", entry: 0.5, exit: 0.25, min_stay: 1s }
+  var tracker = Tracker.new(Ladder<Text>.new("dry", [wet]))
+  _ = tracker.observe(Moment.epoch(), 0.75)
+  later = Moment.epoch() + 600ms
+  if tracker.gap("wet", later) is some(gap) {
+    Console.print("{tracker.level()} for {tracker.stay_left(later)}, and until {gap.exit}")
+  }
+}
+END
+echo "wet for 400ms, and until 0.25" > ../expected
+release_and_compare

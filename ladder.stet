@@ -25,6 +25,9 @@ pub data Gap { exit: F64, entry: F64 }
 
 // Returns the gap at its limits.
 pub fn Rung.widest(self) -> Gap {
+  claim identical(result.exit, if @min_exit is some(limit) { limit } else { @exit })
+  claim identical(result.entry, if @max_entry is some(limit) { limit } else { @entry })
+
   Gap { exit: @min_exit else @exit, entry: @max_entry else @entry }
 }
 

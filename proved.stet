@@ -190,7 +190,7 @@ pub fn bouncing_reaches_the_limits(
     crossed_at = at
   }
 
-  if in_a_row / widening.reversals < widening.steps { return true }
+  if in_a_row < i128(widening.reversals) * widening.steps { return true }
   crossed_at is some(last)
     and tracker.gap(rung.level, last)
       == Gap { exit: rung.min_exit else rung.exit, entry: rung.max_entry else rung.entry }

@@ -225,7 +225,19 @@ pub fn Tracker.observe(edit self, at: Moment, reading: F64) -> Change<Level>? fa
 
   from = @level()
   (reason, threshold) = @reason_for(target, at, stay_left)
-  for i in min(@height, target)..max(@height, target) { @bounces[i].cross(at, @ladder.widening) }
+  for i in min(@height, target)..max(@height, target) {
+    // The prover can do without this, but slowly, and every importer's release proves it again.
+    invariant @bounces.size == before.bounces.size and every j, state in @bounces {
+      if min(@height, target) <= j < i {
+        state.follows_crossing(before.bounces[j], at, @ladder.widening)
+      } else {
+        state == before.bounces[j]
+      }
+    }
+
+    @bounces[i].cross(at, @ladder.widening)
+  }
+
   @height = target
   @changed_at = at
   Change { from, to: @level(), at, reading, threshold, reason }

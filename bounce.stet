@@ -34,7 +34,7 @@ pub data Bounce {
   // The quick reversals that haven't yet led to a step.
   reversals: Int = 0,
   step: Int = 0,
-}
+} where step >= 0
 
 pub spec fn Bounce.fits(self, widening: Widening) -> Bool {
   widening.is_sound()
@@ -45,6 +45,7 @@ pub spec fn Bounce.fits(self, widening: Widening) -> Bool {
 
 // Returns how many steps wide the gap is at a time.
 pub fn Bounce.step_at(self, at: Moment, widening: Widening) -> Int {
+  require widening.calm > 0s
   proved require @fits(widening)
 
   claim 0 <= result <= @step
@@ -63,6 +64,7 @@ fn Bounce.calm_periods(self, at: Moment, widening: Widening) -> Int {
 // Records a crossing. A gap is crossed upward and downward in turn, so each crossing but the first
 // is a reversal.
 pub fn Bounce.cross(edit self, at: Moment, widening: Widening) {
+  require widening.calm > 0s, widening.reversals > 0
   proved require @fits(widening)
 
   claim @fits(widening) and @follows_crossing(old self, at, widening)

@@ -87,13 +87,13 @@ pub LadderError is Shown {
 }
 
 // Levels in order, with thresholds that have been checked. The bottom level has no thresholds,
-// since there's nothing below it.
+// since there's nothing below it. The `where` is for importers, as Tracker's is.
 pub type Ladder<Level: Owned + Copy + Equal> {
   pub readonly bottom: Level,
   pub readonly rungs: List<Rung<Level>>,
   pub readonly bottom_stay: Duration,
   pub readonly widening: Widening,
-}
+} where widening.calm > 0s and widening.reversals > 0
   claim is_sound(@bottom, @rungs) and @bottom_stay >= 0s and @widening.is_sound()
 
 // Checks a ladder, whose rungs are given from the lowest to the highest. `bottom_stay` is the

@@ -28,8 +28,10 @@ block stet > src/main.stet
 block text > ../expected
 release_and_compare
 
-# The calls that the example leaves out, with levels that own memory.
+# The calls that the example leaves out, with levels that own memory, in a program that mustn't panic.
 cat > src/main.stet <<'END'
+must not panic
+
 import local/hysteresis { Ladder, Rung, Tracker }
 
 fn main() {

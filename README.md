@@ -77,22 +77,50 @@ stamp each with `began + (Clock.monotonic() - zero)`.
 
 ## What's proved
 For any ladder and any readings, where a gap is what `gap` returns at the time of the reading:
+
+**Levels and stays**
 - A reading inside a gap never changes the level across that gap. Once the stay is over, a reading
   outside a gap always puts the level on its side of it.
-- A gap always covers the declared one and stays within its limits, and no threshold passes another.
 - A stay is only cut short by rising to an urgent level, and a reading that reaches an urgent level's
   entry never waits.
 - Every change is reported with its true reason, and starts where the previous one ended.
+- From the start of a stay, `stay_left` and the time in `:urgent` are exact to the microsecond.
 - A steady reading never makes the level reverse.
-- Once the level has been still for `calm` times `steps`, every gap is as declared.
-- Only a reading that isn't finite or is out of order is refused, and it changes nothing. `observe`
-  always ends, and never panics.
-- `Ladder.new` accepts exactly those rungs whose levels are distinct, whose thresholds and limits are
-  finite and in order, and whose stays aren't negative. Its check of the `Widening` is only tested.
 
-The proofs are checked with Int for the levels. The code only copies levels and compares them for
-equality, and other types are tested.
+**Widening**
+- A gap always covers the declared one and stays within its limits, and no threshold passes another.
+- A change counts as one crossing of each gap that it passes, and nothing else touches a gap. Each
+  gap's reversals and steps follow the `Widening` table.
+- A gap is as declared until it has itself seen `reversals` quick reversals. After `reversals` times
+  `steps` of them in a row, with less than `calm` between each two, it's at its limits.
+- Waiting never widens a gap. Once the level has been still for `calm` times `steps`, every gap is as
+  declared.
+- Each step is within 1e-8 of where equal steps would put it, if the thresholds and limits are
+  between minus and plus a million and there are at most 1,000 steps.
 
-One gap's count of reversals and steps is proved to follow the table above. That the tracker counts
-each crossing against the right gaps, and that the steps are equal in size, is only tested, by
-examples and against a plain version (tests/model.tests). So is which `LadderError` you get.
+**What's refused**
+- Only a reading that isn't finite or is out of order is refused, with the error given above, and it
+  changes nothing. `observe` always ends, and never panics.
+- `Ladder.new` accepts a ladder exactly when its levels are distinct, its thresholds and limits are
+  finite and in order, no stay is negative, `quick` isn't negative, and `reversals`, `steps` and `calm`
+  are above 0. An error names a fault that's really there, and if it names a rung, the lowest bad one.
+- The defaults are the ones in the tables above.
+
+The claims are on the functions themselves, in proved.stet for series of readings, and in
+proofs/steps.stet for rounding. They're proved with Int for the levels, and assume that memory
+doesn't run out. The code only copies levels and compares them for equality.
+
+## What's only tested
+- Other types of level: cases and Text.
+- That steps are equal beyond the range above, at scales from 1e-200 to 1e200.
+- That `:limits_cross` is no stricter than it has to be, by trying every pair of small rungs.
+- The errors' messages.
+- That a program which adds the package can be released, even under `must not panic`, and that the
+  example above prints what's shown (test/importer.sh).
+
+Which error a rung with several faults gets isn't promised, and the times given above were measured
+by hand.
+
+tests/model.tests also compares the whole package with a plain version. It runs on ticks from a
+microsecond to an hour, on fractional thresholds and the closest numbers on either side of them, with
+refused readings mixed in, and with gaps that are apart, touch, overlap or share an exit.

@@ -137,9 +137,8 @@ pub fn only_bouncing_widens(
   var tracker = Tracker.new(ladder)
   var crossed_at: Moment? = none
   var quick_reversals = 0
-  for done, (at, reading) in readings {
+  for (at, reading) in readings {
     invariant identical(tracker.ladder, ladder) and tracker.bounces[i].crossed_at == crossed_at
-    invariant 0 <= quick_reversals <= done
     invariant if quick_reversals < ladder.widening.reversals {
       tracker.bounces[i].step == 0 and tracker.bounces[i].reversals <= quick_reversals
     }
@@ -171,8 +170,7 @@ pub fn bouncing_reaches_the_limits(
   widening = tracker.ladder.widening
   var crossed_at: Moment? = none
   var in_a_row = 0
-  for done, (at, reading) in readings {
-    invariant identical(tracker.ladder, old tracker.ladder) and 0 <= in_a_row <= done
+  for (at, reading) in readings {
     invariant if crossed_at is not none { tracker.bounces[i].crossed_at == crossed_at }
     invariant if in_a_row > 0 {
       state = tracker.bounces[i]

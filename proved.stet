@@ -156,7 +156,7 @@ pub fn only_bouncing_widens(
 }
 
 // Nor can a level keep bouncing while its gap has room to widen. After `reversals` times `steps`
-// quick reversals in a row, with no period of calm between them, the gap is at its limits.
+// quick reversals in a row, the gap is at its limits, on any ladder that was accepted.
 pub fn bouncing_reaches_the_limits(
   edit tracker: Tracker<Int>,
   i: Size,
@@ -182,9 +182,8 @@ pub fn bouncing_reaches_the_limits(
     was_above = tracker.height > i
     _ = tracker.observe(at, reading) catch _ { continue }
     if (tracker.height > i) == was_above { continue }
-    is_in_a_row =
-      crossed_at is some(last) and at - last <= widening.quick and at - last < widening.calm
-    in_a_row = if is_in_a_row { in_a_row + 1 } else { 0 }
+    is_quick = crossed_at is some(last) and at - last <= widening.quick
+    in_a_row = if is_quick { in_a_row + 1 } else { 0 }
     crossed_at = at
   }
 

@@ -14,7 +14,8 @@
 3. Only a level marked urgent may cut a minimum stay short.
 4. Every change starts where the previous one ended, and no change goes unreported.
 5. Once the stay is over, a reading that's beyond a threshold always moves the level.
-6. A gap widens only after repeated quick reversals, and enough calm restores it as declared.
+6. A gap widens only after repeated quick reversals. Enough of them in a row always take it to its
+   limits, and enough calm restores it as declared.
 7. A reading that's refused changes nothing.
 
 ## Other rules

@@ -53,7 +53,7 @@ with a battery, negate the readings and the thresholds.
 | `quick` | A reversal is quick if it comes within this of the gap's last crossing. Make it longer than your stays, which delay reversals | `1m` |
 | `reversals` | How many quick reversals widen a gap by one step | 3 |
 | `steps` | How many equal steps lead from the declared thresholds to the limits | 4 |
-| `calm` | Each time that this passes without a quick reversal, the gap narrows by one step and its count starts again | `10m` |
+| `calm` | Each time that this passes without a quick reversal, the gap narrows by one step and its count starts again. It has to be longer than `quick` | `10m` |
 
 Each exit has to be below its entry. Going up the ladder, entries have to rise and exits mustn't
 fall. Gaps may overlap, but the limits mustn't let one threshold pass another, or two entries meet.
@@ -92,7 +92,7 @@ For any ladder and any readings, where a gap is what `gap` returns at the time o
 - A change counts as one crossing of each gap that it passes, and nothing else touches a gap. Each
   gap's reversals and steps follow the `Widening` table.
 - A gap is as declared until it has itself seen `reversals` quick reversals. After `reversals` times
-  `steps` of them in a row, with less than `calm` between each two, it's at its limits.
+  `steps` of them in a row, it's at its limits.
 - Waiting never widens a gap. Once the level has been still for `calm` times `steps`, every gap is as
   declared.
 - Each step is within 1e-8 of where equal steps would put it, if the thresholds and limits are
@@ -102,8 +102,9 @@ For any ladder and any readings, where a gap is what `gap` returns at the time o
 - Only a reading that isn't finite or is out of order is refused, with the error given above, and it
   changes nothing. `observe` always ends, and never panics.
 - `Ladder.new` accepts a ladder exactly when its levels are distinct, its thresholds and limits are
-  finite and in order, no stay is negative, `quick` isn't negative, and `reversals`, `steps` and `calm`
-  are above 0. An error names a fault that's really there, and if it names a rung, the lowest bad one.
+  finite and in order, no stay is negative, `quick` is at least 0 and shorter than `calm`, and
+  `reversals` and `steps` are above 0. An error names a fault that's really there, and if it names a
+  rung, the lowest bad one.
 - The defaults are the ones in the tables above.
 
 The claims are on the functions themselves, in proved.stet for series of readings, and in

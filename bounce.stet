@@ -10,19 +10,20 @@ pub data Widening {
   // How many equal steps take a gap from its declared thresholds to its limits.
   steps: Int = 4,
   // Each time that this passes without a quick reversal, a gap narrows by one step, and forgets
-  // the reversals that it had counted.
+  // the reversals that it had counted. It has to be longer than `quick`, or the time between two
+  // quick reversals could count as calm, and the gap might never widen.
   calm: Duration = 10m,
 }
 
 internal fn Widening.is_valid(self) -> Bool {
   claim result == @is_sound()
 
-  @quick >= 0s and @reversals >= 1 and @steps >= 1 and @calm > 0s
+  @quick >= 0s and @reversals >= 1 and @steps >= 1 and @calm > @quick
 }
 
 // The settings that are accepted.
 pub spec fn Widening.is_sound(self) -> Bool {
-  @quick.micros() >= 0 and @reversals > 0 and @steps > 0 and @calm.micros() > 0
+  0 <= @quick.micros() < @calm.micros() and @reversals > 0 and @steps > 0
 }
 
 // What one gap remembers. Narrowing is worked out from the time and isn't stored, so it doesn't

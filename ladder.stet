@@ -81,7 +81,7 @@ pub LadderError is Shown {
       :limits_cross(i) => "the limits would let rung {i}'s thresholds cross those of a rung below"
       :negative_stay(i) => "rung {i} has a negative minimum stay"
       :negative_bottom_stay => "the bottom level has a negative minimum stay"
-      :bad_widening => "widening needs reversals, steps and calm above 0, and quick of at least 0"
+      :bad_widening => "widening needs reversals and steps above 0, and 0s <= quick < calm"
     }
   }
 }

@@ -87,6 +87,15 @@ test "widening needs a reversal, a step and some calm" {
   expect Ladder.new(Load.normal, [busy], widening: widening) fails :bad_widening
 }
 
+test "calm has to be longer than quick, if only by a microsecond" {
+  quick = each(0s, 1m, 15m)
+  refused = Widening { quick, calm: quick - each(0s, 1us, 30s) }
+  expect Ladder.new(Load.normal, [busy], widening: refused) fails :bad_widening
+
+  accepted = Widening { quick, calm: quick + 1us }
+  expect Ladder.new(Load.normal, [busy], widening: accepted).widening == accepted
+}
+
 expect "{LadderError.exit_not_below_entry(2)}" == "rung 2 needs an exit that's below its entry"
 
 test "each error's message names its rung and its fault" {
@@ -98,7 +107,10 @@ test "each error's message names its rung and its fault" {
     (LadderError.limits_cross(2), "the limits would let rung 2's thresholds cross"),
     (LadderError.negative_stay(2), "rung 2 has a negative minimum stay"),
     (LadderError.negative_bottom_stay, "the bottom level has a negative minimum stay"),
-    (LadderError.bad_widening, "widening needs reversals, steps and calm above 0"),
+    (
+      LadderError.bad_widening,
+      "widening needs reversals and steps above 0, and 0s <= quick < calm",
+    ),
   )
   expect "{error}".starts_with(start)
 }

@@ -193,15 +193,16 @@ fn keep_their_order(lower: PlainRung, upper: PlainRung, steps: Int) -> Bool {
 fn random_model(edit rng: random.Rng, scale: Scale) -> Model {
   steps = 1 + rng.below(3)
   rungs = if rng.below(2) == 0 { roomy_rungs(edit rng) } else { crowded_rungs(edit rng, steps) }
+  quick = rng.below(10)
   Model {
     scale,
     gaps: List.filled(rungs.size, PlainGap {}),
     rungs,
     bottom_stay: rng.below(4),
-    quick: rng.below(10),
+    quick,
     reversals: 1 + rng.below(3),
     steps,
-    calm: 1 + rng.below(20),
+    calm: quick + 1 + rng.below(20),
   }
 }
 

@@ -102,16 +102,15 @@ test "a gap widens again from as far as it had narrowed" {
   expect gap_now(tracker, :busy) == Gap { exit: 56.0, entry: 72.0 }
 }
 
-test "a level that flips within `quick` forever is widened, unless its settings were refused" {
-  (stay, flips_every, widening) = each(
-    (10m, 10m, Widening { quick: 15m }),
-    (10m, 10m, Widening { quick: 15m, calm: 30m }),
-    (0s, 1m, Widening { calm: 1m }),
-    (0s, 1m, Widening { calm: 1m + 1us }),
+test "slow flicker widens a gap, and settings that would call it calm are refused" {
+  (stay, flips_every, too_short, enough) = each(
+    (10m, 10m, Widening { quick: 15m }, Widening { quick: 15m, calm: 30m }),
+    (0s, 1m, Widening { calm: 1m }, Widening { calm: 1m + 1us }),
   )
   rungs = [Rung { ..elastic_busy, min_stay: stay }]
-  ladder = Ladder.new(Load.normal, rungs, stay, widening) catch :bad_widening { return }
-  var tracker = Tracker.new(ladder)
+  expect Ladder.new(Load.normal, rungs, stay, too_short) fails :bad_widening
+
+  var tracker = Tracker.new(Ladder.new(Load.normal, rungs, stay, enough))
   bounce(edit tracker, List.filled_by(100, i => i * flips_every.seconds()))
   expect gap_now(tracker, :busy) == widest
 }

@@ -22,6 +22,7 @@
 - A reading that a stay held back is forgotten. The first reading after the stay decides by itself.
 - Asked about a time before the last change, `stay_left` counts from then to the stay's end, so it can
   be more than the stay.
+- Asked about a time before a gap's last quick reversal, `gap` returns the gap as that left it.
 - A jump during a stay stops at the highest urgent level that it reaches, whose own stay then begins.
 - A jump past a level doesn't serve that level's stay.
 - One change that passes several gaps counts as a crossing of each. An urgent change counts too.

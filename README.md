@@ -36,8 +36,9 @@ gap widening and narrowing over an hour. Run it with `stet run demo/main.stet`.
 ## Declaring a ladder
 `Ladder.new(bottom, rungs, bottom_stay = 0s, widening = Widening {})` takes the bottom level, which
 has no thresholds, and a `Rung` for each level above it, lowest first. A level can be any value that
-you can copy and compare, such as a case, a Text or a number. If low readings are the bad ones, as
-with a battery, negate the readings and the thresholds.
+you can copy and compare, such as a case, a Text or a number. It has to equal itself, which a NaN
+doesn't, and that isn't checked. If low readings are the bad ones, as with a battery, negate the
+readings and the thresholds.
 
 | Rung | Meaning | Default |
 |-|-|-|
@@ -50,7 +51,7 @@ with a battery, negate the readings and the thresholds.
 
 | Widening | Meaning | Default |
 |-|-|-|
-| `quick` | A reversal is quick if it comes within this of the gap's last crossing. Make it longer than your stays, which delay reversals | `1m` |
+| `quick` | A reversal is quick if it comes within this of the gap's last crossing. **Make it longer than your stays,** which delay reversals, or the gap may never widen | `1m` |
 | `reversals` | How many quick reversals widen a gap by one step | 3 |
 | `steps` | How many equal steps lead from the declared thresholds to the limits | 4 |
 | `calm` | Each time that this passes without a quick reversal, the gap narrows by one step and its count starts again. It has to be longer than `quick` | `10m` |
@@ -58,8 +59,8 @@ with a battery, negate the readings and the thresholds.
 Each exit has to be below its entry. Going up the ladder, entries have to rise and exits mustn't
 fall. Gaps may overlap, but the limits mustn't let one threshold pass another, or two entries meet.
 Otherwise `Ladder.new` fails with a `LadderError` that names the rung, counting from 0.
-It compares every pair of rungs, which takes a few milliseconds for 1,000 of them. A reading takes
-constant time, plus a little for each gap that it lies beyond.
+It compares every pair of rungs, which takes a few milliseconds for 1,000 of them, and about five
+seconds for 40,000. A reading takes constant time, plus a little for each gap that it lies beyond.
 
 ## Following readings
 | Call | What it does |
@@ -68,7 +69,7 @@ constant time, plus a little for each gap that it lies beyond.
 | `observe(at, reading)` | Returns a `Change { from, to, at, reading, threshold, reason }`, or none. The reason is `:rose`, `:fell` or `:urgent(time_cut)`. One change may pass several levels |
 | `level()` | Returns the current level |
 | `stay_left(at)` | Returns what remains of the stay. Only a reading changes the level, so if yours are rare, pass one in when this runs out |
-| `gap(level, at)` | Returns the level's `Gap { exit, entry }`, as far as it's widened at that time |
+| `gap(level, at)` | Returns the `Gap { exit, entry }` that a next reading at that time would meet. It keeps no history, so it can't tell you what a gap used to be |
 
 `observe` fails with `:not_finite` for a NaN or an infinity, and with `:earlier_than(latest)` if time
 goes back. So one timestamp from far in the future shuts out the readings before it. The wall clock

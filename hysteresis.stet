@@ -107,7 +107,8 @@ pub fn Tracker.stay_left(self, at: Moment) -> Duration {
 }
 
 // Returns the thresholds that a level would have for a next reading at this time. It returns none
-// for the bottom level, and for one that isn't on the ladder.
+// for the bottom level, and for one that isn't on the ladder. No history is kept, so for a time
+// before the gap's last quick reversal, it returns the gap as that left it.
 pub fn Tracker.gap(self, level: Level, at: Moment) -> Gap? {
   claim (result is not none) == @ladder.rungs.any(rung => rung.level == level)
   claim every i, rung in @ladder.rungs {

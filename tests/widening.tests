@@ -71,6 +71,12 @@ test "a gap narrows by a step for each full period of calm, back to what was dec
   expect tracker.gap(:busy, second(each(204, 500_000_000_000))) == declared
 }
 
+test "asked about a time before it widened, a gap is as its last quick reversal left it" {
+  var tracker = elastic_tracker()
+  bounce(edit tracker, [1000, 1001, 1002])
+  expect tracker.gap(:busy, second(each(0, 1001))) == one_step
+}
+
 test "a steady reading changes the level once the gap has narrowed past it" {
   var tracker = elastic_tracker()
   bounce(edit tracker, [0, 1, 2])

@@ -7,6 +7,18 @@
   an exit of 0 works for a queue's length.
 - **May two gaps overlap?** Taken to be yes, as when critical lasts until the reading is nearly
   normal. "Cross" then means that widening takes any threshold past any other.
+- **Is time that a stay holds the level calm, however the readings swing?** Taken to be yes, and it
+  counts against `quick` too. So with the default `Widening`, a gap never widens if the stays on both
+  sides are over 1m, or if one is 10m or more. The alternative is to start both clocks when the stay
+  ends, which would also delay narrowing.
+- **May `calm` be as short as `quick`?** Taken to be no, since one wait would then be both bouncing
+  and calm. The alternative is to accept it, and give up either widening or narrowing on time.
+- **Should a jump during a stay stop at an urgent level that's below the one reached?** Taken to be
+  yes, and that level's stay begins. So marking a level urgent can delay a higher one that isn't. The
+  alternative is to go all the way up.
+- **Should a tracker recover from a timestamp that's far in the future?** Taken to be no. It refuses
+  every earlier reading, and the caller has to start a new tracker, at the bottom level. The
+  alternative is a declared limit on how far time may jump.
 
 ## Rules that must always hold
 1. A reading inside a gap never changes the level across that gap.
@@ -23,11 +35,11 @@
 - Asked about a time before the last change, `stay_left` counts from then to the stay's end, so it can
   be more than the stay.
 - Asked about a time before a gap's last quick reversal, `gap` returns the gap as that left it.
-- A jump during a stay stops at the highest urgent level that it reaches, whose own stay then begins.
+- A jump during a stay stops at the highest urgent level that it reaches.
 - A jump past a level doesn't serve that level's stay.
 - One change that passes several gaps counts as a crossing of each. An urgent change counts too.
 - A slow reversal neither resets the count of quick ones nor interrupts the calm.
-- Time without any readings counts as calm, and so does time that a stay holds the level.
+- Time without any readings counts as calm.
 - A steady reading can change the level, when a gap narrows past it.
 - An urgent level's entry widens like any other, if it's given a `max_entry`.
 - A limit so far from its threshold that the distance overflows an F64 is reached in one step.

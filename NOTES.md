@@ -8,7 +8,7 @@
 - **May two gaps overlap?** Taken to be yes, as when critical lasts until the reading is nearly
   normal. "Cross" then means that widening takes any threshold past any other.
 - **Is time that a stay holds the level calm, however the readings swing?** Taken to be yes, and it
-  counts against `quick` too. So with the default `Widening`, a gap never widens if the stays on both
+  counts against `quick` too. So with the default `Widening`, a gap may never widen if the stays on both
   sides are over 1m, or if one is 10m or more. The alternative is to start both clocks when the stay
   ends, which would also delay narrowing.
 - **May `calm` be as short as `quick`?** Taken to be no, since one wait would then be both bouncing

@@ -1,24 +1,10 @@
 # Notes
 
 ## Open questions about the spec
-- **Which level has to be urgent to cut a stay short?** Taken to be the one that's entered, and only
-  from below. Being at an urgent level doesn't shorten its own stay, and falling into one waits.
-- **Is a reading that equals a threshold inside the gap?** Taken to be outside, at both ends, so that
-  an exit of 0 works for a queue's length.
-- **May two gaps overlap?** Taken to be yes, as when critical lasts until the reading is nearly
-  normal. "Cross" then means that widening takes any threshold past any other.
 - **Is time that a stay holds the level calm, however the readings swing?** Taken to be yes, and it
   counts against `quick` too. So with the default `Widening`, a gap may never widen if the stays on both
   sides are over 1m, or if one is 10m or more. The alternative is to start both clocks when the stay
   ends, which would also delay narrowing.
-- **May `calm` be as short as `quick`?** Taken to be no, since one wait would then be both bouncing
-  and calm. The alternative is to accept it, and give up either widening or narrowing on time.
-- **Should a jump during a stay stop at an urgent level that's below the one reached?** Taken to be
-  yes, and that level's stay begins. So marking a level urgent can delay a higher one that isn't. The
-  alternative is to go all the way up.
-- **Should a tracker recover from a timestamp that's far in the future?** Taken to be no. It refuses
-  every earlier reading, and the caller has to start a new tracker, at the bottom level. The
-  alternative is a declared limit on how far time may jump.
 
 ## Rules that must always hold
 1. A reading inside a gap never changes the level across that gap.
@@ -31,11 +17,18 @@
 7. A reading that's refused changes nothing.
 
 ## Other rules
+- To cut a stay short, the level that's entered has to be urgent, and entered from below. Being at an
+  urgent level doesn't shorten its own stay, and falling into one waits.
+- A reading that equals a threshold is outside the gap, at both ends.
+- Gaps may overlap. Thresholds "cross" if widening takes any of them past any other.
+- `calm` has to be longer than `quick`, so that no wait is both bouncing and calm.
+- A tracker doesn't recover from a timestamp far in the future. It refuses every earlier reading, and
+  the caller has to start a new tracker, at the bottom level.
 - A reading that a stay held back is forgotten. The first reading after the stay decides by itself.
 - Asked about a time before the last change, `stay_left` counts from then to the stay's end, so it can
   be more than the stay.
 - Asked about a time before a gap's last quick reversal, `gap` returns the gap as that left it.
-- A jump during a stay stops at the highest urgent level that it reaches.
+- A jump during a stay stops at the highest urgent level that it reaches, and that level's stay begins.
 - A jump past a level doesn't serve that level's stay.
 - One change that passes several gaps counts as a crossing of each. An urgent change counts too.
 - A slow reversal neither resets the count of quick ones nor interrupts the calm.

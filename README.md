@@ -56,6 +56,9 @@ readings and the thresholds.
 | `steps` | How many equal steps lead from the declared thresholds to the limits | 4 |
 | `calm` | Each time that this passes without a quick reversal, the gap narrows by one step and its count starts again. It has to be longer than `quick` | `10m` |
 
+A jump during a stay stops at the highest urgent level that it reaches, and that level's own stay
+begins. So marking a level urgent can delay a higher one, unless that one is marked urgent too.
+
 Each exit has to be below its entry. Going up the ladder, entries have to rise and exits mustn't
 fall. Gaps may overlap, but the limits mustn't let one threshold pass another, or two entries meet.
 Otherwise `Ladder.new` fails with a `LadderError` that names the rung, counting from 0.

@@ -71,6 +71,13 @@ test "a jump during a stay stops at the highest urgent level" {
     == [:busy, :normal, :busy, :busy, :critical]
 }
 
+test "a jump during a stay isn't delayed by an urgent level if the higher one is urgent too" {
+  rungs = [Rung { ..slow_busy, is_urgent: true }, urgent_critical]
+  var tracker = Tracker.new(Ladder.new(Load.normal, rungs, bottom_stay: 10s))
+  expect levels_after(edit tracker, [(0, 75.0), (30, 5.0), (31, 95.0)])
+    == [:busy, :normal, :critical]
+}
+
 test "a stay that runs past the end of time never ends" {
   var tracker = tracker_of([Rung { ..busy, min_stay: Duration.from_ms(Int.max_value()) }])
   _ = change_at(edit tracker, 0, 75.0)

@@ -1,4 +1,5 @@
 import hysteresis { Gap, Ladder, Rung, Tracker, Widening }
+import random
 import ./load { Load, bounce, busy, change_at, critical, gap_now, levels_after, second }
 
 const elastic_busy = Rung { ..busy, max_entry: 74.0, min_exit: 52.0 }
@@ -119,4 +120,20 @@ test "slow flicker widens a gap, and settings that would call it calm are refuse
   var tracker = Tracker.new(Ladder.new(Load.normal, rungs, stay, enough))
   bounce(edit tracker, List.filled_by(100, i => i * flips_every.seconds()))
   expect gap_now(tracker, :busy) == widest
+}
+
+// The totals were recorded from a version that judged every gap in real time.
+test "with no stays, a long noisy series gives the changes that were recorded" {
+  var tracker = elastic_tracker(), rng = random.new(1)
+  var time = 0, changes = 0, times = 0, thresholds = 0.0
+  for _ in 0..20_000 {
+    time += if rng.below(30) == 0 { rng.below(300) } else { rng.below(12) }
+    if tracker.observe(second(time), F64(rng.between(48, 100))) is some(change) {
+      changes += 1
+      times += time
+      thresholds += change.threshold
+    }
+  }
+
+  expect (changes, times, thresholds) == (8_746, 895_234_564, 650_923.0)
 }

@@ -193,6 +193,41 @@ pub fn bouncing_reaches_the_limits(
       == Gap { exit: rung.min_exit else rung.exit, entry: rung.max_entry else rung.entry }
 }
 
+// No stay can switch widening off, whatever `quick` and `calm` are. If each reading comes as soon
+// as the stay allows and takes the level across the gap, enough of them take the gap to its limits.
+pub fn stays_never_prevent_widening(
+  edit tracker: Tracker<Int>,
+  i: Size,
+  start: Moment,
+  readings: [F64],
+) -> Bool {
+  require i < tracker.ladder.rungs.size
+
+  claim result
+
+  rung = tracker.ladder.rungs[i]
+  widening = tracker.ladder.widening
+  var at = start
+  for done, reading in readings {
+    invariant if done > 0 {
+      state = tracker.bounces[i]
+      state.crossed_at == at
+        and (state.step == widening.steps
+          or state.step * widening.reversals + state.reversals >= done - 1)
+    }
+
+    at += tracker.stay_left(at)
+    was_above = tracker.height > i
+    _ = tracker.observe(at, reading) catch _ { return true }
+    if (tracker.height > i) == was_above { return true }
+  }
+
+  // The first crossing isn't a reversal.
+  readings.size <= i128(widening.reversals) * widening.steps
+    or tracker.gap(rung.level, at)
+      == Gap { exit: rung.min_exit else rung.exit, entry: rung.max_entry else rung.entry }
+}
+
 // The package adds no flicker of its own. If the reading stays the same, the level never goes up
 // and then down, or down and then up, however the gaps widen and narrow in between.
 pub fn steady_reading_never_reverses(

@@ -1,10 +1,7 @@
 # Notes
 
 ## Open questions about the spec
-- **Is time that a stay holds the level calm, however the readings swing?** Taken to be yes, and it
-  counts against `quick` too. So with the default `Widening`, a gap may never widen if the stays on both
-  sides are over 1m, or if one is 10m or more. The alternative is to start both clocks when the stay
-  ends, which would also delay narrowing.
+None.
 
 ## Rules that must always hold
 1. A reading inside a gap never changes the level across that gap.
@@ -15,6 +12,11 @@
 6. A gap widens only after repeated quick reversals. Enough of them in a row always take it to its
    limits, and enough calm restores it as declared.
 7. A reading that's refused changes nothing.
+8. A level that keeps reversing as soon as its stays allow has its gap widened to the limits, however
+   long those stays are.
+9. Once the level has been still for the ladder's longest stay plus `calm` times `steps`, every gap is
+   as declared.
+10. On a ladder with no stays, every gap's clock keeps real time, so the clocks affect no change.
 
 ## Other rules
 - To cut a stay short, the level that's entered has to be urgent, and entered from below. Being at an
@@ -27,12 +29,14 @@
 - A reading that a stay held back is forgotten. The first reading after the stay decides by itself.
 - Asked about a time before the last change, `stay_left` counts from then to the stay's end, so it can
   be more than the stay.
-- Asked about a time before a gap's last quick reversal, `gap` returns the gap as that left it.
+- Asked about a time before a gap's last crossing, `gap` returns the gap as that crossing left it.
+  For any later time it's exact, even if there have been readings since.
 - A jump during a stay stops at the highest urgent level that it reaches, and that level's stay begins.
 - A jump past a level doesn't serve that level's stay.
 - One change that passes several gaps counts as a crossing of each. An urgent change counts too.
-- A slow reversal neither resets the count of quick ones nor interrupts the calm.
-- Time without any readings counts as calm.
+- A slow reversal resets neither the count of quick ones nor the calm so far. Like any crossing, it
+  stops the gap's clock for the new level's stay.
+- Time without any readings counts as calm, while the gap's clock runs.
 - A steady reading can change the level, when a gap narrows past it.
 - An urgent level's entry widens like any other, if it's given a `max_entry`.
 - A limit so far from its threshold that the distance overflows an F64 is reached in one step.

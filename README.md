@@ -51,10 +51,17 @@ readings and the thresholds.
 
 | Widening | Meaning | Default |
 |-|-|-|
-| `quick` | A reversal is quick if it comes within this of the gap's last crossing. **Make it longer than your stays,** which delay reversals, or the gap may never widen | `1m` |
+| `quick` | A reversal is quick if it comes within this of the gap's last crossing. | `1m` |
 | `reversals` | How many quick reversals widen a gap by one step | 3 |
 | `steps` | How many equal steps lead from the declared thresholds to the limits | 4 |
 | `calm` | Each time that this passes without a quick reversal, the gap narrows by one step and its count starts again. It has to be longer than `quick` | `10m` |
+
+Time for which a stay holds the level doesn't show that the readings have settled, so each gap
+measures `quick` and `calm` on a clock of its own. When a change crosses the gap, that clock stops for
+the minimum stay of the level that the change led to. If the gap is crossed again during the stop,
+that reversal is quick, and the new level's stay replaces what was left of the stop. A change that
+doesn't cross the gap leaves its clock alone, even if it cuts a stay short. Stays, `stay_left` and the
+times in a change are in real time.
 
 A jump during a stay stops at the highest urgent level that it reaches, and that level's own stay
 begins. So marking a level urgent can delay a higher one, unless that one is marked urgent too.
@@ -94,11 +101,14 @@ For any ladder and any readings, where a gap is what `gap` returns at the time o
 **Widening**
 - A gap always covers the declared one and stays within its limits, and no threshold passes another.
 - A change counts as one crossing of each gap that it passes, and nothing else touches a gap. Each
-  gap's reversals and steps follow the `Widening` table.
+  gap's reversals and steps follow the `Widening` table, on its own clock.
 - A gap is as declared until it has itself seen `reversals` quick reversals. After `reversals` times
   `steps` of them in a row, it's at its limits.
-- Waiting never widens a gap. Once the level has been still for `calm` times `steps`, every gap is as
-  declared.
+- A level that keeps reversing across a gap as soon as its stays allow takes that gap to its limits,
+  however long the stays are.
+- Waiting never widens a gap. It's as declared once its clock has run for `calm` times `steps` since
+  it was last crossed. So every gap is, once the level has been still for the ladder's longest stay
+  plus `calm` times `steps`.
 - Each step is within 1e-8 of where equal steps would put it, if the thresholds and limits are
   between minus and plus a million and there are at most 1,000 steps.
 
@@ -119,6 +129,7 @@ doesn't run out. The code only copies levels and compares them for equality.
 - Other types of level: cases and Text.
 - That steps are equal beyond the range above, at scales from 1e-200 to 1e200.
 - That `:limits_cross` is no stricter than it has to be, by trying every pair of small rungs.
+- That a ladder with no stays gives the changes that real time would, on one recorded series.
 - The errors' messages.
 - That a program which adds the package can be released, even under `must not panic`, and that the
   example above prints what's shown (test/importer.sh).

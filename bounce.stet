@@ -1,9 +1,10 @@
 // Decides how many steps one gap has widened by, from the times at which it was crossed.
 
-// When gaps widen and narrow. Each gap keeps its own count.
+// When gaps widen and narrow. Each gap keeps its own count, and measures `quick` and `calm` on its
+// own clock. A crossing stops that clock for the minimum stay of the level that it led to, since
+// time for which a stay holds the level doesn't show that the readings have settled.
 pub data Widening {
-  // A reversal is quick if it crosses a gap no later than this after the last crossing. A minimum
-  // stay delays reversals, so make this longer than the stays.
+  // A reversal is quick if it crosses a gap no later than this after the last crossing.
   quick: Duration = 1m,
   // How many quick reversals widen a gap by one step.
   reversals: Int = 3,
@@ -30,8 +31,12 @@ pub spec fn Widening.is_sound(self) -> Bool {
 // depend on how often readings come.
 pub data Bounce {
   crossed_at: Moment? = none,
-  // The time of the last quick reversal. The next two fields are as that left them.
-  bounced_at: Moment? = none,
+  // How long the gap's clock stops for, from that crossing. It's kept as a length, since the end of
+  // a long stay may lie beyond the last Moment.
+  stop: Duration = 0s,
+  // How long the clock ran from the last quick reversal to that crossing, or none if there hasn't
+  // been one. The next two fields are as that reversal left them.
+  earlier_calm: Duration? = none,
   // The quick reversals that haven't yet led to a step.
   reversals: Int = 0,
   step: Int = 0,
@@ -41,7 +46,13 @@ pub spec fn Bounce.fits(self, widening: Widening) -> Bool {
   widening.is_sound()
     and 0 <= @reversals < widening.reversals
     and 0 <= @step <= widening.steps
-    and (if @bounced_at is none { @step == 0 })
+    and @stop >= 0s
+    and if @earlier_calm is some(calm) {
+      // The calm is no longer than all the time there has been, so adding to it is never clamped.
+      @crossed_at is some(last) and 0 <= calm.micros() <= last.micros() + (1 << 59)
+    } else {
+      @step == 0
+    }
 }
 
 // Returns how many steps wide the gap is at a time.
@@ -58,44 +69,64 @@ pub fn Bounce.step_at(self, at: Moment, widening: Widening) -> Int {
 fn Bounce.calm_periods(self, at: Moment, widening: Widening) -> Int {
   require widening.calm > 0s
 
-  start = @bounced_at else return 0
-  if at > start { (at - start) / widening.calm } else { 0 }
+  if @calm_at(at) is some(calm) and calm >= widening.calm { calm / widening.calm } else { 0 }
 }
 
-// Records a crossing. A gap is crossed upward and downward in turn, so each crossing but the first
-// is a reversal.
-pub fn Bounce.cross(edit self, at: Moment, widening: Widening) {
+// Returns how long the gap's clock has run since the last quick reversal, if there has been one.
+fn Bounce.calm_at(self, at: Moment) -> Duration? { (try @earlier_calm) + (try @since_crossing(at)) }
+
+// Returns how long the gap's clock has run since the last crossing, if there has been one.
+fn Bounce.since_crossing(self, at: Moment) -> Duration? { max(at - (try @crossed_at) - @stop, 0s) }
+
+// Records a crossing that led to a level with this minimum stay. A gap is crossed upward and
+// downward in turn, so each crossing but the first is a reversal.
+pub fn Bounce.cross(edit self, at: Moment, stay: Duration, widening: Widening) {
   require widening.calm > 0s, widening.reversals > 0
-  proved require @fits(widening)
+  proved require @fits(widening), stay >= 0s
 
-  claim @fits(widening) and @follows_crossing(old self, at, widening)
+  claim @fits(widening) and @follows_crossing(old self, at, stay, widening)
 
-  previous = @crossed_at
-  @crossed_at = at
-  if not (previous is some(last) and at - last <= widening.quick) { return }
+  if @since_crossing(at) is some(time) and time <= widening.quick {
+    if @calm_periods(at, widening) > 0 { @reversals = 0 }
+    @step = @step_at(at, widening)
+    @earlier_calm = 0s
 
-  if @calm_periods(at, widening) > 0 { @reversals = 0 }
-  @step = @step_at(at, widening)
-  @bounced_at = at
-
-  if @reversals < widening.reversals - 1 {
-    @reversals += 1
+    if @reversals < widening.reversals - 1 {
+      @reversals += 1
+    } else {
+      @reversals = 0
+      if @step < widening.steps { @step += 1 }
+    }
   } else {
-    @reversals = 0
-    if @step < widening.steps { @step += 1 }
+    @earlier_calm = @calm_at(at)
   }
+
+  @crossed_at = at
+  @stop = stay
 }
 
-// Whether this is what one crossing at this time makes of `before`.
-pub spec fn Bounce.follows_crossing(self, before: Bounce, at: Moment, widening: Widening) -> Bool {
-  is_quick = before.crossed_at is some(last) and at - last <= widening.quick
-  if not is_quick { return self == Bounce { ..before, crossed_at: at } }
+// Whether this is what one crossing at this time, to a level with this stay, makes of `before`.
+pub spec fn Bounce.follows_crossing(
+  self,
+  before: Bounce,
+  at: Moment,
+  stay: Duration,
+  widening: Widening,
+) -> Bool {
+  if @crossed_at != at or @stop != stay { return false }
 
-  was_calm = before.bounced_at is some(start) and at - start >= widening.calm
-  count = if was_calm { 1 } else { before.reversals + 1 }
+  is_quick = before.crossed_at is some(last)
+    and (at - last).micros() <= before.stop.micros() + widening.quick.micros()
+  if not is_quick {
+    return @reversals == before.reversals
+      and @step == before.step
+      and (@earlier_calm is none) == (before.earlier_calm is none)
+      and @calm_micros(at) == before.calm_micros(at)
+  }
+
+  count = if before.calm_micros(at) >= widening.calm.micros() { 1 } else { before.reversals + 1 }
   step = before.step_left(at, widening)
-  @crossed_at == at
-    and @bounced_at == at
+  @earlier_calm == 0s
     and if count < widening.reversals {
       @reversals == count and @step == step
     } else {
@@ -105,9 +136,14 @@ pub spec fn Bounce.follows_crossing(self, before: Bounce, at: Moment, widening: 
 
 // The steps that remain at a time, once each full period of calm has taken one back.
 pub spec fn Bounce.step_left(self, at: Moment, widening: Widening) -> Int {
-  if @bounced_at is some(start) and at >= start and widening.calm > 0s {
-    max(@step - (at - start).micros() / widening.calm.micros(), 0)
+  if widening.calm > 0s { max(@step - @calm_micros(at) / widening.calm.micros(), 0) } else { @step }
+}
+
+// The time since the last quick reversal, less the stops, or 0 if there hasn't been one.
+pub spec fn Bounce.calm_micros(self, at: Moment) -> Int {
+  if @earlier_calm is some(calm) and @crossed_at is some(last) {
+    calm.micros() + max(at.micros() - (last.micros() + @stop.micros()), 0)
   } else {
-    @step
+    0
   }
 }

@@ -61,8 +61,9 @@ pub type Tracker<Level: Owned + Copy + Equal> {
   claim every state in @bounces { state.fits(@ladder.widening) }
   claim if @changed_at is some(changed) { @latest is some(latest) and changed <= latest }
   claim every state in @bounces {
-    if state.bounced_at is some(bounced) { @changed_at is some(changed) and bounced <= changed }
+    if state.crossed_at is some(crossed) { @changed_at is some(changed) and crossed <= changed }
   }
+  claim every state in @bounces { state.stop <= @ladder.longest_stay() }
 
 // Starts at the bottom level.
 pub fn Tracker.new(take ladder: Ladder<Level>) -> Tracker<Level> {
@@ -70,7 +71,7 @@ pub fn Tracker.new(take ladder: Ladder<Level>) -> Tracker<Level> {
   claim result.changed_at is none and result.latest is none
   claim result.height == 0 and identical(result.level(), old ladder.bottom)
   claim every state in result.bounces {
-    state == Bounce { crossed_at: none, bounced_at: none, reversals: 0, step: 0 }
+    state == Bounce { crossed_at: none, stop: 0s, earlier_calm: none, reversals: 0, step: 0 }
   }
 
   bounces = List.filled(ladder.rungs.size, Bounce {})
@@ -86,10 +87,15 @@ pub fn Tracker.level(self) -> Level {
   @ladder.level_at(@height)
 }
 
+// The minimum stay that was declared for the current level.
+internal spec fn Tracker.stay(self) -> Duration {
+  if @height == 0 { @ladder.bottom_stay } else { @ladder.rungs[@height - 1].min_stay }
+}
+
 // Returns how much of the level's minimum stay remains at a time. Only a reading changes the level,
 // so if yours are rare, pass one in when this runs out.
 pub fn Tracker.stay_left(self, at: Moment) -> Duration {
-  spec stay = if @height == 0 { @ladder.bottom_stay } else { @ladder.rungs[@height - 1].min_stay }
+  spec stay = @stay()
 
   claim (result > 0s) == (@changed_at is some(start) and at - start < stay)
 
@@ -108,7 +114,7 @@ pub fn Tracker.stay_left(self, at: Moment) -> Duration {
 
 // Returns the thresholds that a level would have for a next reading at this time. It returns none
 // for the bottom level, and for one that isn't on the ladder. No history is kept, so for a time
-// before the gap's last quick reversal, it returns the gap as that left it.
+// before the gap's last crossing, it returns the gap as that left it.
 pub fn Tracker.gap(self, level: Level, at: Moment) -> Gap? {
   claim (result is not none) == @ladder.rungs.any(rung => rung.level == level)
   claim every i, rung in @ladder.rungs {
@@ -206,10 +212,11 @@ pub fn Tracker.observe(edit self, at: Moment, reading: F64) -> Change<Level>? fa
     }
   }
 
-  // A change counts as one crossing of each gap that it passes. Nothing else touches a gap.
+  // A change counts as one crossing of each gap that it passes, and stops that gap's clock for the
+  // new level's stay. Nothing else touches a gap.
   claim every i, state in @bounces {
     if (@height > i) != (before.height > i) {
-      state.follows_crossing(before.bounces[i], at, @ladder.widening)
+      state.follows_crossing(before.bounces[i], at, @stay(), @ladder.widening)
     } else {
       state == before.bounces[i]
     }
@@ -226,17 +233,18 @@ pub fn Tracker.observe(edit self, at: Moment, reading: F64) -> Change<Level>? fa
 
   from = @level()
   (reason, threshold) = @reason_for(target, at, stay_left)
+  stay = @ladder.min_stay_at(target)
   for i in min(@height, target)..max(@height, target) {
     // The prover can do without this, but slowly, and every importer's release proves it again.
     invariant @bounces.size == before.bounces.size and every j, state in @bounces {
       if min(@height, target) <= j < i {
-        state.follows_crossing(before.bounces[j], at, @ladder.widening)
+        state.follows_crossing(before.bounces[j], at, stay, @ladder.widening)
       } else {
         state == before.bounces[j]
       }
     }
 
-    @bounces[i].cross(at, @ladder.widening)
+    @bounces[i].cross(at, stay, @ladder.widening)
   }
 
   @height = target

@@ -146,6 +146,13 @@ internal fn Ladder.min_stay_at(self, height: Size) -> Duration {
   if height == 0 { @bottom_stay } else { @rungs[height - 1].min_stay }
 }
 
+internal spec fn Ladder.longest_stay(self) -> Duration {
+  claim result >= @bottom_stay and every rung in @rungs { result >= rung.min_stay }
+  claim result == @bottom_stay or any rung in @rungs { result == rung.min_stay }
+
+  max(@bottom_stay, @rungs.map(rung => rung.min_stay).max() else @bottom_stay)
+}
+
 // Checks what doesn't depend on the other rungs.
 fn Rung.check(self, position: Int) fails LadderError {
   claim succeeds == is_sound_rung(self)

@@ -1,4 +1,5 @@
 // The rules that span several calls, worded in terms of what a caller sees. Nothing imports this.
+import ./bounce { Bounce }
 import ./hysteresis { Change, Gap, Ladder, Rung, Tracker, Widening }
 import ./ladder { steps_are_in_order }
 
@@ -105,14 +106,15 @@ pub proof fn waiting_never_widens(tracker: Tracker<Int>, i: Size, at: Moment, la
   )
 }
 
-// No gap stays wide for good. Once the level has been still for `calm` times `steps`, or if it has
-// never changed, every gap is as it was declared.
+// No gap stays wide for good. Once the level has been still for the ladder's longest stay plus
+// `calm` times `steps`, or if it has never changed, every gap is as it was declared.
 pub proof fn calm_restores_every_gap(tracker: Tracker<Int>, i: Size, at: Moment) {
   spec widening = tracker.ladder.widening
 
   require i < tracker.ladder.rungs.size
   require if tracker.changed_at is some(changed) {
-    (at - changed).micros() >= widening.calm.micros() * widening.steps
+    (at - changed).micros()
+      >= tracker.ladder.longest_stay().micros() + widening.calm.micros() * widening.steps
   }
 
   spec rung = tracker.ladder.rungs[i]
@@ -120,6 +122,46 @@ pub proof fn calm_restores_every_gap(tracker: Tracker<Int>, i: Size, at: Moment)
   claim tracker.gap(rung.level, at) is some(gap)
     and gap.exit == rung.exit
     and gap.entry == rung.entry
+}
+
+// A gap's last crossing as a caller sees it, with the stay that the tracker then reported.
+data Crossing { at: Moment, stay: Duration }
+
+// Whether crossing the gap again at this time is quick, on a clock that stopped for the stay.
+fn Crossing.is_reversed_quickly(self, at: Moment, widening: Widening) -> Bool {
+  at.micros() <= @at.micros() + @stay.micros() + widening.quick.micros()
+}
+
+spec fn Crossing.is_last_of(self, state: Bounce) -> Bool {
+  state.crossed_at == @at and state.stop == @stay
+}
+
+// Nor does a gap wait for other gaps, or for a stay that didn't stop its clock. Once that clock has
+// run for `calm` times `steps` since the gap's own last crossing, it's as declared.
+pub fn calm_restores_each_gap_by_its_own_clock(
+  edit tracker: Tracker<Int>,
+  i: Size,
+  readings: [(Moment, F64)],
+  asked_at: Moment,
+) -> Bool {
+  require i < tracker.ladder.rungs.size
+
+  claim result
+
+  rung = tracker.ladder.rungs[i]
+  widening = tracker.ladder.widening
+  var crossing: Crossing? = none
+  for (at, reading) in readings {
+    invariant if crossing is some(last) { last.is_last_of(tracker.bounces[i]) }
+
+    was_above = tracker.height > i
+    _ = tracker.observe(at, reading) catch _ { continue }
+    if (tracker.height > i) != was_above { crossing = Crossing { at, stay: tracker.stay_left(at) } }
+  }
+
+  last = crossing else return true
+  (asked_at - last.at).micros() - last.stay.micros() < i128(widening.calm.micros()) * widening.steps
+    or tracker.gap(rung.level, asked_at) == Gap { exit: rung.exit, entry: rung.entry }
 }
 
 // A level that doesn't bounce isn't made harder to reach or leave. Until a gap itself has seen
@@ -135,10 +177,16 @@ pub fn only_bouncing_widens(
   claim result
 
   var tracker = Tracker.new(ladder)
-  var crossed_at: Moment? = none
+  var crossing: Crossing? = none
   var quick_reversals = 0
   for (at, reading) in readings {
-    invariant identical(tracker.ladder, ladder) and tracker.bounces[i].crossed_at == crossed_at
+    invariant identical(tracker.ladder, ladder)
+    invariant if crossing is some(last) {
+      last.is_last_of(tracker.bounces[i])
+    } else {
+      tracker.bounces[i].crossed_at is none
+    }
+
     invariant if quick_reversals < ladder.widening.reversals {
       tracker.bounces[i].step == 0 and tracker.bounces[i].reversals <= quick_reversals
     }
@@ -146,8 +194,11 @@ pub fn only_bouncing_widens(
     was_above = tracker.height > i
     _ = tracker.observe(at, reading) catch _ { continue }
     if (tracker.height > i) == was_above { continue }
-    if crossed_at is some(last) and at - last <= ladder.widening.quick { quick_reversals += 1 }
-    crossed_at = at
+    if crossing is some(last) and last.is_reversed_quickly(at, ladder.widening) {
+      quick_reversals += 1
+    }
+
+    crossing = Crossing { at, stay: tracker.stay_left(at) }
   }
 
   rung = ladder.rungs[i]
@@ -168,13 +219,14 @@ pub fn bouncing_reaches_the_limits(
 
   rung = tracker.ladder.rungs[i]
   widening = tracker.ladder.widening
-  var crossed_at: Moment? = none
+  var crossing: Crossing? = none
   var in_a_row = 0
   for (at, reading) in readings {
-    invariant if crossed_at is not none { tracker.bounces[i].crossed_at == crossed_at }
+    invariant if crossing is some(last) { last.is_last_of(tracker.bounces[i]) }
     invariant if in_a_row > 0 {
       state = tracker.bounces[i]
-      state.bounced_at == crossed_at
+      crossing is not none
+        and state.earlier_calm == 0s
         and (state.step == widening.steps
           or state.step * widening.reversals + state.reversals >= in_a_row)
     }
@@ -182,14 +234,14 @@ pub fn bouncing_reaches_the_limits(
     was_above = tracker.height > i
     _ = tracker.observe(at, reading) catch _ { continue }
     if (tracker.height > i) == was_above { continue }
-    is_quick = crossed_at is some(last) and at - last <= widening.quick
+    is_quick = crossing is some(last) and last.is_reversed_quickly(at, widening)
     in_a_row = if is_quick { in_a_row + 1 } else { 0 }
-    crossed_at = at
+    crossing = Crossing { at, stay: tracker.stay_left(at) }
   }
 
   if in_a_row < i128(widening.reversals) * widening.steps { return true }
-  crossed_at is some(last)
-    and tracker.gap(rung.level, last)
+  crossing is some(last)
+    and tracker.gap(rung.level, last.at)
       == Gap { exit: rung.min_exit else rung.exit, entry: rung.max_entry else rung.entry }
 }
 
@@ -212,6 +264,9 @@ pub fn stays_never_prevent_widening(
     invariant if done > 0 {
       state = tracker.bounces[i]
       state.crossed_at == at
+        and tracker.changed_at == at
+        and state.stop == tracker.stay()
+        and (if done > 1 { state.earlier_calm == 0s })
         and (state.step == widening.steps
           or state.step * widening.reversals + state.reversals >= done - 1)
     }

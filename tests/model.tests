@@ -30,7 +30,13 @@ fn Reading.is_above(self, exit: Int) -> Bool { (@units, @nudge) > (exit, 0) }
 // Each step moves the entry up by `up`, and the exit down by `down`.
 data PlainRung { exit: Int, entry: Int, down: Int, up: Int, stay: Int, is_urgent: Bool }
 
-data PlainGap { since_crossed: Int? = none, calm_for: Int = 0, reversals: Int = 0, step: Int = 0 }
+data PlainGap {
+  stopped_for: Int = 0,
+  since_crossed: Int? = none,
+  calm_for: Int = 0,
+  reversals: Int = 0,
+  step: Int = 0,
+}
 
 data Model {
   scale: Scale,
@@ -54,6 +60,11 @@ fn Model.tick(edit self) {
   @now += 1
   if @stay_left > 0 { @stay_left -= 1 }
   for edit gap in @gaps {
+    if gap.stopped_for > 0 {
+      gap.stopped_for -= 1
+      continue
+    }
+
     gap.since_crossed = gap.since_crossed.map(ticks => ticks + 1)
     gap.calm_for += 1
     if gap.calm_for == @calm {
@@ -73,6 +84,7 @@ fn Model.cross(edit self, i: Int) {
   }
 
   gap.since_crossed = 0
+  gap.stopped_for = @stay_left
 }
 
 fn Model.observe(edit self, reading: Reading) -> Change<Int>? {
@@ -96,12 +108,12 @@ fn Model.observe(edit self, reading: Reading) -> Change<Int>? {
     :fell
   }
 
+  @level = to
+  @stay_left = if to == 0 { @bottom_stay } else { @rungs[to - 1].stay }
   for i in 0..@rungs.size {
     if (i < from) != (i < to) { @cross(i) }
   }
 
-  @level = to
-  @stay_left = if to == 0 { @bottom_stay } else { @rungs[to - 1].stay }
   Change {
     from,
     to,

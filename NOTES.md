@@ -1,7 +1,10 @@
 # Notes
 
 ## Open questions about the spec
-None.
+- **Does rule 8 cover a level that goes round three or more levels?** Taken to be no: it's about
+  changes that each cross the same gap, since any other change leaves that gap's clock running. So with
+  stays of 10m and the default `Widening`, going from normal to busy to critical to normal, each as soon
+  as it's allowed, widens neither gap.
 
 ## Rules that must always hold
 1. A reading inside a gap never changes the level across that gap.

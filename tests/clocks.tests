@@ -1,14 +1,25 @@
 // Each gap judges `quick` and `calm` by a clock of its own, which stops for a stay.
-import hysteresis { Gap, Ladder, Rung, Tracker }
-import ./load { Load, busy, change_at, gap_now, second }
+import hysteresis { Gap, Ladder, Rung, Tracker, Widening }
+import ./load { Load, bounce, busy, change_at, critical, gap_now, second }
 
 const elastic_busy = Rung { ..busy, max_entry: 78.0, min_exit: 52.0 }
+const elastic_critical = Rung { ..critical, max_entry: 94.0 }
+const urgent_critical = Rung { ..elastic_critical, is_urgent: true }
 
+const declared = Gap { exit: 60.0, entry: 70.0 }
 const one_step = Gap { exit: 58.0, entry: 72.0 }
+const two_steps = Gap { exit: 56.0, entry: 74.0 }
+const widest = Gap { exit: 52.0, entry: 78.0 }
+const declared_critical = Gap { exit: 80.0, entry: 90.0 }
 
 // Normal and busy, with the same stay.
 fn tracker_with_stays(stay: Duration) -> Tracker<Load> {
   Tracker.new(Ladder.new(Load.normal, [Rung { ..elastic_busy, min_stay: stay }], stay))
+}
+
+// Every quick reversal widens a gap by a step.
+fn eager_tracker(rungs: [Rung<Load>]) -> Tracker<Load> {
+  Tracker.new(Ladder.new(Load.normal, rungs, widening: Widening { reversals: 1 }))
 }
 
 // Passes in each reading at its second. Each has to change the level.
@@ -21,4 +32,94 @@ test "a level that reverses as soon as its stays allow has its gap widened" {
   change_by(edit tracker, [(0, 71.0), (120, 59.0), (240, 71.0), (360, 59.0)])
   expect gap_now(tracker, :busy) == one_step
   expect tracker.observe(second(480), 71.0) is none
+}
+
+test "calm starts when the stay ends" {
+  var tracker = tracker_with_stays(2m)
+  change_by(edit tracker, [(0, 71.0), (120, 59.0), (240, 71.0), (360, 59.0)])
+  expect tracker.observe(second(480), 71.0) is none
+  expect tracker.gap(:busy, each(second(1079), second(1080) - 1us)) == one_step
+  expect tracker.gap(:busy, second(1080)) == declared
+}
+
+test "a reversal is quick until exactly `quick` after the stay" {
+  (last, gap) = each((540, one_step), (541, declared))
+  var tracker = tracker_with_stays(2m)
+  change_by(edit tracker, [(0, 71.0), (180, 59.0), (360, 71.0), (last, 59.0)])
+  expect gap_now(tracker, :busy) == gap
+}
+
+test "quick falls add up between slow rises, though each stay is as long as `calm`" {
+  var tracker = Tracker.new(Ladder.new(Load.normal, [Rung { ..elastic_busy, min_stay: 10m }]))
+  for reading in [(0, 71.0), (600, 59.0), (720, 71.0), (1320, 59.0), (1440, 71.0)] {
+    change_by(edit tracker, [reading])
+    expect gap_now(tracker, :busy) == declared
+  }
+
+  expect tracker.gap(:busy, second(2040)) == declared
+  change_by(edit tracker, [(2040, 59.0)])
+  expect gap_now(tracker, :busy) == one_step
+}
+
+test "a reversal during the stop is quick, and the rest of that stop is dropped" {
+  var tracker = eager_tracker([Rung { ..elastic_busy, min_stay: 5m }, urgent_critical])
+  expect change_at(edit tracker, 0, 95.0).to == :critical
+  expect change_at(edit tracker, 100, 75.0).to == :busy
+  expect gap_now(tracker, :critical) == declared_critical
+
+  change = change_at(edit tracker, 300, 95.0)
+  expect (change.to, change.reason) == (:critical, :urgent(100s))
+  expect tracker.gap(:critical, second(each(300, 899))) == Gap { exit: 80.0, entry: 91.0 }
+  expect tracker.gap(:critical, second(900)) == declared_critical
+}
+
+test "a change that doesn't cross a gap doesn't stop its clock" {
+  var tracker = eager_tracker([elastic_busy, Rung { ..elastic_critical, min_stay: 1h }])
+  change_by(edit tracker, [(0, 71.0), (10, 59.0), (20, 73.0)])
+  expect gap_now(tracker, :busy) == two_steps
+  expect change_at(edit tracker, 30, 95.0).to == :critical
+  expect [619, 620, 1219, 1220].map(time => tracker.gap(:busy, second(time)))
+    == [some(two_steps), some(one_step), some(one_step), some(declared)]
+}
+
+test "nor does it restart that clock, even if it cuts the stay short" {
+  var tracker = eager_tracker([Rung { ..elastic_busy, min_stay: 10m }, urgent_critical])
+  expect change_at(edit tracker, 0, 71.0).to == :busy
+  expect change_at(edit tracker, 10, 95.0).to == :critical
+  expect change_at(edit tracker, 300, 50.0).to == :normal
+  expect gap_now(tracker, :busy) == one_step and gap_now(tracker, :critical) == declared_critical
+}
+
+test "a slow reversal stops the clock too, and keeps the calm so far" {
+  var tracker = eager_tracker([Rung { ..elastic_busy, min_stay: 5m }])
+  change_by(edit tracker, [(0, 71.0), (300, 59.0), (500, 73.0)])
+  expect tracker.gap(:busy, second(1200) - 1us) == one_step
+  expect tracker.gap(:busy, second(1200)) == declared
+}
+
+test "asked about a time before its last crossing, a gap is as that crossing left it" {
+  var tracker = eager_tracker([elastic_busy])
+  bounce(edit tracker, [0, 1, 2, 700])
+  expect tracker.gap(:busy, second(each(-5, 2, 699, 700))) == one_step
+}
+
+test "stays of any length let a gap reach its limits" {
+  stay = each(1s, 1m + 1s, 10m, 24h, 24h * 365 * 1000)
+  var tracker = tracker_with_stays(stay)
+  bounce(edit tracker, List.filled_by(13, i => i * stay.seconds()), high: 78.0)
+  expect gap_now(tracker, :busy) == widest
+}
+
+test "a stay that runs past the end of time keeps the calm so far, and adds none" {
+  forever = Duration.from_ms(Int.max_value())
+  var tracker = eager_tracker([elastic_busy, Rung { ..elastic_critical, min_stay: forever }])
+  change_by(edit tracker, [(0, 71.0), (1, 59.0), (2, 73.0), (3, 50.0), (700, 95.0)])
+  expect tracker.gap(:busy, each(second(700), second(700) + forever)) == two_steps
+}
+
+test "a level that goes up a rung at a time and falls all the way needn't widen either gap" {
+  rungs = [Rung { ..elastic_busy, min_stay: 10m }, Rung { ..elastic_critical, min_stay: 10m }]
+  var tracker = Tracker.new(Ladder.new(Load.normal, rungs, 10m))
+  change_by(edit tracker, List.filled_by(60, i => (i * 600, [71.0, 95.0, 50.0][i % 3])))
+  expect gap_now(tracker, :busy) == declared and gap_now(tracker, :critical) == declared_critical
 }

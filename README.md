@@ -139,4 +139,5 @@ by hand.
 
 tests/model.tests also compares the whole package with a plain version. It runs on ticks from a
 microsecond to an hour, on fractional thresholds and the closest numbers on either side of them, with
-refused readings mixed in, and with gaps that are apart, touch, overlap or share an exit.
+refused readings mixed in, with gaps that are apart, touch, overlap or share an exit, and with changes
+that come while a gap's clock is stopped.

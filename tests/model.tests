@@ -271,10 +271,14 @@ fn compare(seed: u32) -> Set<RareCase> {
     for i in 0..model.rungs.size { expect tracker.gap(i + 1, at) == model.gap(i) }
 
     reading = model.random_reading(edit rng)
+    before = model
     change = model.observe(reading)
     expect tracker.observe(at, reading.value) == change
     expect tracker.level() == model.level
-    if change is some(made) { model.note_rare_cases(made, reading, edit seen) }
+    if change is some(made) {
+      model.note_rare_cases(made, reading, edit seen)
+      before.note_stopped_clocks(made, edit seen)
+    }
   }
 
   seen
@@ -287,6 +291,8 @@ type RareCase =
   | fell_at_shared_exit
   | moved_where_gaps_touch
   | moved_where_widened_gaps_meet
+  | crossed_while_stopped
+  | left_stopped
 
 fn Model.note_rare_cases(self, change: Change<Int>, reading: Reading, edit seen: Set<RareCase>) {
   if change.reason is :urgent(cut) and cut < 1s { seen.add(:cut_under_a_second) }
@@ -297,6 +303,15 @@ fn Model.note_rare_cases(self, change: Change<Int>, reading: Reading, edit seen:
       were_apart = @rungs[i].exit > @rungs[i - 1].entry
       seen.add(if were_apart { :moved_where_widened_gaps_meet } else { :moved_where_gaps_touch })
     }
+  }
+}
+
+// Looks at the clocks as a change found them.
+fn Model.note_stopped_clocks(self, change: Change<Int>, edit seen: Set<RareCase>) {
+  for i, gap in @gaps {
+    if gap.stopped_for == 0 { continue }
+    is_crossed = (i < change.from) != (i < change.to)
+    seen.add(if is_crossed { :crossed_while_stopped } else { :left_stopped })
   }
 }
 

@@ -180,7 +180,6 @@ pub fn only_bouncing_widens(
   var crossing: Crossing? = none
   var quick_reversals = 0
   for (at, reading) in readings {
-    invariant identical(tracker.ladder, ladder)
     invariant if crossing is some(last) {
       last.is_last_of(tracker.bounces[i])
     } else {

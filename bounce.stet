@@ -34,9 +34,9 @@ pub data Bounce {
   // How long the gap's clock stops for, from that crossing. It's kept as a length, since the end of
   // a long stay may lie beyond the last Moment.
   stop: Duration = 0s,
-  // How long the clock ran from the last quick reversal to that crossing, or none if there hasn't
-  // been one. The next two fields are as that reversal left them.
-  earlier_calm: Duration? = none,
+  // How long the clock ran up to that crossing, from the last quick reversal or else from the first
+  // crossing. The next two fields are as that reversal left them.
+  earlier_calm: Duration = 0s,
   // The quick reversals that haven't yet led to a step.
   reversals: Int = 0,
   step: Int = 0,
@@ -47,11 +47,11 @@ pub spec fn Bounce.fits(self, widening: Widening) -> Bool {
     and 0 <= @reversals < widening.reversals
     and 0 <= @step <= widening.steps
     and @stop >= 0s
-    and if @earlier_calm is some(calm) {
+    and if @crossed_at is some(last) {
       // The calm is no longer than all the time there has been, so adding to it is never clamped.
-      @crossed_at is some(last) and 0 <= calm.micros() <= last.micros() + (1 << 59)
+      0 <= @earlier_calm.micros() <= last.micros() + (1 << 59)
     } else {
-      @step == 0
+      @earlier_calm == 0s and @step == 0
     }
 }
 
@@ -63,20 +63,15 @@ pub fn Bounce.step_at(self, at: Moment, widening: Widening) -> Int {
   claim 0 <= result <= @step
   claim result == @step_left(at, widening)
 
-  max(@step - @calm_periods(at, widening), 0)
+  calm = @earlier_calm + @since_crossing(at)
+  if calm < widening.calm { @step } else { max(@step - calm / widening.calm, 0) }
 }
 
-fn Bounce.calm_periods(self, at: Moment, widening: Widening) -> Int {
-  require widening.calm > 0s
-
-  if @calm_at(at) is some(calm) and calm >= widening.calm { calm / widening.calm } else { 0 }
+// Returns how long the gap's clock has run since the last crossing. It starts with the first.
+fn Bounce.since_crossing(self, at: Moment) -> Duration {
+  last = @crossed_at else return 0s
+  max(at - last - @stop, 0s)
 }
-
-// Returns how long the gap's clock has run since the last quick reversal, if there has been one.
-fn Bounce.calm_at(self, at: Moment) -> Duration? { (try @earlier_calm) + (try @since_crossing(at)) }
-
-// Returns how long the gap's clock has run since the last crossing, if there has been one.
-fn Bounce.since_crossing(self, at: Moment) -> Duration? { max(at - (try @crossed_at) - @stop, 0s) }
 
 // Records a crossing that led to a level with this minimum stay. A gap is crossed upward and
 // downward in turn, so each crossing but the first is a reversal.
@@ -86,8 +81,10 @@ pub fn Bounce.cross(edit self, at: Moment, stay: Duration, widening: Widening) {
 
   claim @fits(widening) and @follows_crossing(old self, at, stay, widening)
 
-  if @since_crossing(at) is some(time) and time <= widening.quick {
-    if @calm_periods(at, widening) > 0 { @reversals = 0 }
+  waited = @since_crossing(at)
+  calm = @earlier_calm + waited
+  if @crossed_at is not none and waited <= widening.quick {
+    if calm >= widening.calm { @reversals = 0 }
     @step = @step_at(at, widening)
     @earlier_calm = 0s
 
@@ -98,7 +95,7 @@ pub fn Bounce.cross(edit self, at: Moment, stay: Duration, widening: Widening) {
       if @step < widening.steps { @step += 1 }
     }
   } else {
-    @earlier_calm = @calm_at(at)
+    @earlier_calm = calm
   }
 
   @crossed_at = at
@@ -120,8 +117,7 @@ pub spec fn Bounce.follows_crossing(
   if not is_quick {
     return @reversals == before.reversals
       and @step == before.step
-      and (@earlier_calm is none) == (before.earlier_calm is none)
-      and @calm_micros(at) == before.calm_micros(at)
+      and @earlier_calm.micros() == before.calm_micros(at)
   }
 
   count = if before.calm_micros(at) >= widening.calm.micros() { 1 } else { before.reversals + 1 }
@@ -139,11 +135,8 @@ pub spec fn Bounce.step_left(self, at: Moment, widening: Widening) -> Int {
   if widening.calm > 0s { max(@step - @calm_micros(at) / widening.calm.micros(), 0) } else { @step }
 }
 
-// The time since the last quick reversal, less the stops, or 0 if there hasn't been one.
+// The time since the last quick reversal, or else since the first crossing, less the stops.
 pub spec fn Bounce.calm_micros(self, at: Moment) -> Int {
-  if @earlier_calm is some(calm) and @crossed_at is some(last) {
-    calm.micros() + max(at.micros() - (last.micros() + @stop.micros()), 0)
-  } else {
-    0
-  }
+  last = @crossed_at else return 0
+  @earlier_calm.micros() + max(at.micros() - (last.micros() + @stop.micros()), 0)
 }

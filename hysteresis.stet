@@ -71,7 +71,7 @@ pub fn Tracker.new(take ladder: Ladder<Level>) -> Tracker<Level> {
   claim result.changed_at is none and result.latest is none
   claim result.height == 0 and identical(result.level(), old ladder.bottom)
   claim every state in result.bounces {
-    state == Bounce { crossed_at: none, stop: 0s, earlier_calm: none, reversals: 0, step: 0 }
+    state == Bounce { crossed_at: none, stop: 0s, earlier_calm: 0s, reversals: 0, step: 0 }
   }
 
   bounces = List.filled(ladder.rungs.size, Bounce {})

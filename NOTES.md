@@ -19,7 +19,7 @@
    long those stays are.
 9. Once the level has been still for the ladder's longest stay plus `calm` times `steps`, every gap is
    as declared.
-10. On a ladder with no stays, every gap's clock keeps real time, so the clocks affect no change.
+10. On a ladder with no stays, the readings give the changes that `quick` and `calm` in real time would.
 
 ## Other rules
 - To cut a stay short, the level that's entered has to be urgent, and entered from below. Being at an

@@ -51,7 +51,7 @@ readings and the thresholds.
 
 | Widening | Meaning | Default |
 |-|-|-|
-| `quick` | A reversal is quick if it comes within this of the gap's last crossing. | `1m` |
+| `quick` | A reversal is quick if it comes within this of the gap's last crossing, on the gap's own clock | `1m` |
 | `reversals` | How many quick reversals widen a gap by one step | 3 |
 | `steps` | How many equal steps lead from the declared thresholds to the limits | 4 |
 | `calm` | Each time that this passes without a quick reversal, the gap narrows by one step and its count starts again. It has to be longer than `quick` | `10m` |

@@ -1,4 +1,5 @@
 import hysteresis { Ladder, Rung, Tracker }
+import random
 import ./load { Load, busy, change_at, critical, levels_after, second, tracker_of }
 
 const slow_busy = Rung { ..busy, min_stay: 30s }
@@ -82,4 +83,25 @@ test "a stay that runs past the end of time never ends" {
   var tracker = tracker_of([Rung { ..busy, min_stay: Duration.from_ms(Int.max_value()) }])
   _ = change_at(edit tracker, 0, 75.0)
   expect tracker.observe(second(0) + Duration.from_ms(Int.max_value()), 5.0) is none
+}
+
+// The totals were recorded from a version that had no runs.
+test "with stays but no entry or exit times, a long noisy series gives the recorded changes" {
+  rungs = [
+    Rung { ..slow_busy, max_entry: 78.0, min_exit: 52.0 },
+    Rung { ..urgent_critical, max_entry: 94.0 },
+  ]
+  var tracker = Tracker.new(Ladder.new(Load.normal, rungs, bottom_stay: 10s)), rng = random.new(1)
+  var time = 0, changes = 0, times = 0, thresholds = 0.0, cuts = 0s
+  for _ in 0..20_000 {
+    time += if rng.below(30) == 0 { rng.below(2000) } else { rng.below(12) }
+    if tracker.observe(second(time), F64(rng.between(48, 100))) is some(change) {
+      changes += 1
+      times += time
+      thresholds += change.threshold
+      if change.reason is :urgent(cut) { cuts += cut }
+    }
+  }
+
+  expect (changes, times, thresholds, cuts) == (3_234, 1_247_547_774, 252_961.0, 12_107s)
 }

@@ -29,6 +29,8 @@ pub data Change<Level> {
   // The entry or exit that the reason speaks of, as far as it had widened by then.
   threshold: F64,
   reason: Reason,
+  // When the run of readings at or beyond that threshold began.
+  run_began: Moment,
 }
 
 pub type ReadingError = not_finite | earlier_than(Moment)
@@ -44,20 +46,34 @@ pub ReadingError is Shown {
 
 // Follows one series of readings up and down a ladder.
 //
+// A gap's run is an unbroken series of readings across that gap from the level. Thresholds keep
+// their order, so the gaps that have a run are just those between `height` and `called_for`.
+//
 // The sizes are in a `where` as well as a claim. An importer's release proves each index again for
 // its own type of level, without the type's claims. test/importer.sh checks that it can.
 pub type Tracker<Level: Owned + Copy + Equal> {
   pub readonly ladder: Ladder<Level>,
   // One for each rung. The invariants in proved.stet read it.
   internal readonly bounces: List<Bounce>,
+  // One for each rung. It only has a meaning while that gap has a run.
+  internal readonly run_starts: List<Moment>,
+  // The height that the last accepted reading called for, whether or not the level got there.
+  internal readonly called_for: Size = 0,
   // How many rungs above the bottom the level is. Gap i lies between heights i and i + 1.
   pub readonly height: Size = 0,
   // The time of the last change. The level that a tracker starts at has no stay to serve.
   pub readonly changed_at: Moment? = none,
   // The time of the last reading that was accepted.
   pub readonly latest: Moment? = none,
-} where height <= ladder.rungs.size and bounces.size == ladder.rungs.size
+}
+  where height <= ladder.rungs.size
+    and bounces.size == ladder.rungs.size
+    and run_starts.size == ladder.rungs.size
   claim @height <= @ladder.rungs.size and @bounces.size == @ladder.rungs.size
+  claim @called_for <= @ladder.rungs.size and @run_starts.size == @ladder.rungs.size
+  claim every i, began in @run_starts {
+    if (@height > i) != (@called_for > i) { @latest is some(latest) and began <= latest }
+  }
   claim every state in @bounces { state.fits(@ladder.widening) }
   claim if @changed_at is some(changed) { @latest is some(latest) and changed <= latest }
   claim every state in @bounces {
@@ -70,12 +86,14 @@ pub fn Tracker.new(take ladder: Ladder<Level>) -> Tracker<Level> {
   claim identical(result.ladder, old ladder)
   claim result.changed_at is none and result.latest is none
   claim result.height == 0 and identical(result.level(), old ladder.bottom)
+  claim result.called_for == 0
   claim every state in result.bounces {
     state == Bounce { crossed_at: none, stop: 0s, earlier_calm: 0s, reversals: 0, step: 0 }
   }
 
   bounces = List.filled(ladder.rungs.size, Bounce {})
-  Tracker { ladder, bounces }
+  run_starts = List.filled(ladder.rungs.size, Moment.epoch())
+  Tracker { ladder, bounces, run_starts }
 }
 
 pub fn Tracker.level(self) -> Level {
@@ -137,6 +155,18 @@ fn Tracker.gap_at(self, i: Size, at: Moment) -> Gap {
   @ladder.rungs[i].gap_after(step, @ladder.widening.steps)
 }
 
+// Returns when a gap's run began, if it has one.
+internal fn Tracker.run_start(self, i: Size) -> Moment? {
+  require i < @ladder.rungs.size
+
+  if (@height > i) == (@called_for > i) { none } else { @run_starts[i] }
+}
+
+// Whether a reading is across a gap from the level.
+spec fn Tracker.is_across(self, i: Size, at: Moment, reading: F64) -> Bool {
+  if @height > i { reading <= @gap_at(i, at).exit } else { reading >= @gap_at(i, at).entry }
+}
+
 // Takes in a reading, and returns the change that it causes, if any. One change may pass several
 // levels. Readings have to come in order of time, though they may share one.
 pub fn Tracker.observe(edit self, at: Moment, reading: F64) -> Change<Level>? fails ReadingError {
@@ -163,7 +193,7 @@ pub fn Tracker.observe(edit self, at: Moment, reading: F64) -> Change<Level>? fa
       and change.reading == reading
   }
 
-  // Its reason and its threshold are the true ones.
+  // Its reason, its threshold and the start of that threshold's run are the true ones.
   claim if succeeds and result is some(change) {
     match change.reason {
       :rose => @height > before.height and not is_held
@@ -175,13 +205,26 @@ pub fn Tracker.observe(edit self, at: Moment, reading: F64) -> Change<Level>? fa
   claim if succeeds and result is some(change) {
     if @height > before.height {
       change.threshold == before.gap_at(@height - 1, at).entry
+        and change.run_began == (before.run_start(@height - 1) else at)
     } else {
       change.threshold == before.gap_at(@height, at).exit
+        and change.run_began == (before.run_start(@height) else at)
     }
   }
 
   // Only a change starts a stay.
   claim @changed_at == if @height == before.height { before.changed_at } else { some(at) }
+
+  // A reading across a gap begins a run or carries it on. Any other ends it, as does a crossing.
+  claim if succeeds {
+    every i in 0..@ladder.rungs.size {
+      if before.is_across(i, at, reading) and (@height > i) == (before.height > i) {
+        @run_start(i) == (before.run_start(i) else at)
+      } else {
+        @run_start(i) is none
+      }
+    }
+  }
 
   // A reading inside a gap leaves the level on the same side of it.
   claim every i in 0..@ladder.rungs.size {
@@ -224,15 +267,16 @@ pub fn Tracker.observe(edit self, at: Moment, reading: F64) -> Change<Level>? fa
 
   if not reading.is_finite() { fail :not_finite }
   if @latest is some(latest) and at < latest { fail :earlier_than(latest) }
-  @latest = at
+
+  wanted = @height_for(at, reading)
+  @note_runs(at, wanted)
 
   stay_left = @stay_left(at)
-  wanted = @height_for(at, reading)
   target = if stay_left > 0s { @urgent_height_up_to(wanted) } else { wanted }
   if target == @height { return none }
 
   from = @level()
-  (reason, threshold) = @reason_for(target, at, stay_left)
+  (reason, threshold, run_began) = @reason_for(target, at, stay_left)
   stay = @ladder.min_stay_at(target)
   for i in min(@height, target)..max(@height, target) {
     // The prover can do without this, but slowly, and every importer's release proves it again.
@@ -249,7 +293,7 @@ pub fn Tracker.observe(edit self, at: Moment, reading: F64) -> Change<Level>? fa
 
   @height = target
   @changed_at = at
-  Change { from, to: @level(), at, reading, threshold, reason }
+  Change { from, to: @level(), at, reading, threshold, reason, run_began }
 }
 
 // Returns the height that a reading calls for.
@@ -260,6 +304,16 @@ fn Tracker.height_for(self, at: Moment, reading: F64) -> Size {
   while height < @ladder.rungs.size and reading >= @gap_at(height, at).entry { height += 1 }
   while height > 0 and reading <= @gap_at(height - 1, at).exit { height -= 1 }
   height
+}
+
+// Accepts a reading that calls for this height. Each gap on the way there begins a run or carries
+// one on, and any other run ends.
+fn Tracker.note_runs(edit self, at: Moment, wanted: Size) {
+  require wanted <= @ladder.rungs.size
+
+  for i in min(@height, wanted)..max(@height, wanted) { @run_starts[i] = @run_start(i) else at }
+  @called_for = wanted
+  @latest = at
 }
 
 // Returns the height of the highest urgent level above the current one and no higher than `wanted`,
@@ -276,10 +330,20 @@ fn Tracker.urgent_height_up_to(self, wanted: Size) -> Size {
   @height
 }
 
-// Says why the level is moving to this height, and which threshold it passes last.
-fn Tracker.reason_for(self, target: Size, at: Moment, stay_left: Duration) -> (Reason, F64) {
+// Says why the level is moving to this height, which threshold it passes last, and when that
+// threshold's run began.
+fn Tracker.reason_for(
+  self,
+  target: Size,
+  at: Moment,
+  stay_left: Duration,
+) -> (Reason, F64, Moment) {
   require target <= @ladder.rungs.size, target != @height
 
-  if target < @height { return (:fell, @gap_at(target, at).exit) }
-  (if stay_left > 0s { :urgent(stay_left) } else { :rose }, @gap_at(target - 1, at).entry)
+  if target < @height {
+    return (:fell, @gap_at(target, at).exit, @run_starts[target])
+  }
+
+  reason: Reason = if stay_left > 0s { :urgent(stay_left) } else { :rose }
+  (reason, @gap_at(target - 1, at).entry, @run_starts[target - 1])
 }

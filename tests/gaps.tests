@@ -11,6 +11,7 @@ test "a change says where it went, when and why" {
     reading: 75.0,
     threshold: 70.0,
     reason: :rose,
+    run_began: second(1),
   }
 
   expect tracker.observe(second(2), 55.0) == Change<Load> {
@@ -20,6 +21,7 @@ test "a change says where it went, when and why" {
     reading: 55.0,
     threshold: 60.0,
     reason: :fell,
+    run_began: second(2),
   }
 }
 

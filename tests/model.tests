@@ -36,6 +36,8 @@ data PlainGap {
   calm_for: Int = 0,
   reversals: Int = 0,
   step: Int = 0,
+  // How many ticks ago its run began.
+  run: Int? = none,
 }
 
 data Model {
@@ -60,6 +62,7 @@ fn Model.tick(edit self) {
   @now += 1
   if @stay_left > 0 { @stay_left -= 1 }
   for edit gap in @gaps {
+    gap.run = gap.run.map(ticks => ticks + 1)
     if gap.stopped_for > 0 {
       gap.stopped_for -= 1
       continue
@@ -83,6 +86,7 @@ fn Model.cross(edit self, i: Int) {
     if gap.reversals == 0 { gap.step = min(gap.step + 1, @steps) }
   }
 
+  gap.run = none
   gap.since_crossed = 0
   gap.stopped_for = @stay_left
 }
@@ -90,6 +94,11 @@ fn Model.cross(edit self, i: Int) {
 fn Model.observe(edit self, reading: Reading) -> Change<Int>? {
   @latest = @now
   from = @level
+  for i in 0..@rungs.size {
+    is_across = if i < from { not reading.is_above(@exit(i)) } else { reading.reaches(@entry(i)) }
+    @gaps[i].run = if is_across { some(@gaps[i].run else 0) } else { none }
+  }
+
   var to = 0
   for i, rung in @rungs {
     is_held = @stay_left > 0
@@ -100,6 +109,7 @@ fn Model.observe(edit self, reading: Reading) -> Change<Int>? {
 
   if to == from { return none }
   threshold = if to > from { @entry(to - 1) } else { @exit(to) }
+  run = @gaps[if to > from { to - 1 } else { to }].run else panic("a change needs a run")
   reason: Reason = if @stay_left > 0 {
     :urgent(@scale.tick * @stay_left)
   } else if to > from {
@@ -121,6 +131,7 @@ fn Model.observe(edit self, reading: Reading) -> Change<Int>? {
     reading: reading.value,
     threshold: @scale.value(threshold),
     reason,
+    run_began: @scale.time(@now - run),
   }
 }
 

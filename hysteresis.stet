@@ -14,11 +14,11 @@ pub type Gap = ladder.Gap
 pub type LadderError = ladder.LadderError
 
 pub type Reason =
-  // The reading reached the new level's entry.
+  // The readings confirmed the new level's entry.
   | rose
-  // The reading dropped to the exit of the level just above the new one.
+  // The readings confirmed each exit, down to that of the level just above the new one.
   | fell
-  // The reading reached an urgent level's entry, and cut this much off the old level's stay.
+  // The readings confirmed an urgent level's entry, and cut this much off the old level's stay.
   | urgent(Duration)
 
 pub data Change<Level> {
@@ -167,6 +167,14 @@ spec fn Tracker.is_across(self, i: Size, at: Moment, reading: F64) -> Bool {
   if @height > i { reading <= @gap_at(i, at).exit } else { reading >= @gap_at(i, at).entry }
 }
 
+// Whether a next reading would be across a gap, and come at least the declared time after the first
+// of its run.
+spec fn Tracker.confirms(self, i: Size, at: Moment, reading: F64) -> Bool {
+  rung = @ladder.rungs[i]
+  time = if @height > i { rung.exit_time } else { rung.entry_time }
+  @is_across(i, at, reading) and at.micros() >= (@run_start(i) else at).micros() + time.micros()
+}
+
 // Takes in a reading, and returns the change that it causes, if any. One change may pass several
 // levels. Readings have to come in order of time, though they may share one.
 pub fn Tracker.observe(edit self, at: Moment, reading: F64) -> Change<Level>? fails ReadingError {
@@ -233,12 +241,24 @@ pub fn Tracker.observe(edit self, at: Moment, reading: F64) -> Change<Level>? fa
     }
   }
 
-  // Once the stay is over, any other reading puts the level on the reading's side.
+  // The level only rises to one whose entry is confirmed. Once the stay is over, it's the highest.
+  claim if @height > before.height { before.confirms(@height - 1, at, reading) }
   claim if succeeds and not is_held {
-    every i in 0..@ladder.rungs.size {
-      (if reading >= before.gap_at(i, at).entry { @height > i })
-        and (if reading <= before.gap_at(i, at).exit { @height <= i })
+    every i in before.height..@ladder.rungs.size {
+      if before.confirms(i, at, reading) { @height > i }
     }
+  }
+
+  // It only falls through exits that are confirmed. Once the stay is over, it falls as far as they
+  // all are.
+  claim every i in @height..before.height { before.confirms(i, at, reading) }
+  claim if succeeds and not is_held and 0 < @height <= before.height {
+    not before.confirms(@height - 1, at, reading)
+  }
+
+  // Nor does it ever move across a gap and away from the reading.
+  claim every i in 0..@ladder.rungs.size {
+    if not before.is_across(i, at, reading) { (@height > i) == (before.height > i) }
   }
 
   // A stay is only cut short by rising to an urgent level whose entry was reached.
@@ -248,10 +268,10 @@ pub fn Tracker.observe(edit self, at: Moment, reading: F64) -> Change<Level>? fa
       and reading >= before.gap_at(@height - 1, at).entry
   }
 
-  // An urgent level never has to wait.
+  // An urgent level whose entry is confirmed never has to wait.
   claim if succeeds {
-    every i, rung in @ladder.rungs {
-      if rung.is_urgent and reading >= before.gap_at(i, at).entry { @height > i }
+    every i in before.height..@ladder.rungs.size {
+      if @ladder.rungs[i].is_urgent and before.confirms(i, at, reading) { @height > i }
     }
   }
 
@@ -272,7 +292,7 @@ pub fn Tracker.observe(edit self, at: Moment, reading: F64) -> Change<Level>? fa
   @note_runs(at, wanted)
 
   stay_left = @stay_left(at)
-  target = if stay_left > 0s { @urgent_height_up_to(wanted) } else { wanted }
+  target = @confirmed_height(at, wanted, stay_left > 0s)
   if target == @height { return none }
 
   from = @level()
@@ -316,18 +336,28 @@ fn Tracker.note_runs(edit self, at: Moment, wanted: Size) {
   @latest = at
 }
 
-// Returns the height of the highest urgent level above the current one and no higher than `wanted`,
-// or the current height if there isn't one.
-fn Tracker.urgent_height_up_to(self, wanted: Size) -> Size {
+// Returns how far toward `wanted` the level may go, once a reading's runs have been noted.
+fn Tracker.confirmed_height(self, at: Moment, wanted: Size, is_held: Bool) -> Size {
   require wanted <= @ladder.rungs.size
 
   claim result <= @ladder.rungs.size
 
   for i in reverse @height..wanted {
-    if @ladder.rungs[i].is_urgent { return i + 1 }
+    if @run_left(i, at) == 0s and (@ladder.rungs[i].is_urgent or not is_held) { return i + 1 }
   }
 
-  @height
+  if is_held { return @height }
+  var height = @height
+  while height > wanted and @run_left(height - 1, at) == 0s { height -= 1 }
+  height
+}
+
+// Returns how much of its time a gap's run has yet to serve.
+fn Tracker.run_left(self, i: Size, at: Moment) -> Duration {
+  require i < @ladder.rungs.size
+
+  time = if @height > i { @ladder.rungs[i].exit_time } else { @ladder.rungs[i].entry_time }
+  max(time - (at - @run_starts[i]), 0s)
 }
 
 // Says why the level is moving to this height, which threshold it passes last, and when that

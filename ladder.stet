@@ -18,6 +18,10 @@ pub data Rung<Level> {
   // How far widening may raise the entry, and lower the exit. Without a limit, it doesn't move.
   max_entry: F64? = none,
   min_exit: F64? = none,
+  // How long readings have to stay at or above the entry before the level is entered, and at or
+  // below the exit before it's left.
+  entry_time: Duration = 0s,
+  exit_time: Duration = 0s,
 }
 
 // The readings above `exit` and below `entry`, which never move the level across it.
@@ -66,6 +70,7 @@ pub type LadderError =
   | limit_inside_gap(Int)
   | limits_cross(Int)
   | negative_stay(Int)
+  | negative_time(Int)
   | negative_bottom_stay
   | bad_widening
 
@@ -80,6 +85,7 @@ pub LadderError is Shown {
         "rung {i} has a max_entry below its entry, or a min_exit above its exit"
       :limits_cross(i) => "the limits would let rung {i}'s thresholds cross those of a rung below"
       :negative_stay(i) => "rung {i} has a negative minimum stay"
+      :negative_time(i) => "rung {i} has a negative entry time or exit time"
       :negative_bottom_stay => "the bottom level has a negative minimum stay"
       :bad_widening => "widening needs reversals and steps above 0, and 0s <= quick < calm"
     }
@@ -168,6 +174,7 @@ fn Rung.check(self, position: Int) fails LadderError {
   if @exit >= @entry { fail :exit_not_below_entry(position) }
   if widest.entry < @entry or widest.exit > @exit { fail :limit_inside_gap(position) }
   if @min_stay < 0s { fail :negative_stay(position) }
+  if @entry_time < 0s or @exit_time < 0s { fail :negative_time(position) }
 }
 
 // Equal entries would leave no reading that rises to the lower level. Equal exits are useful, to
@@ -198,6 +205,8 @@ pub spec fn is_sound_rung<Level>(rung: Rung<Level>) -> Bool {
     and highest.is_finite()
     and lowest <= rung.exit < rung.entry <= highest
     and rung.min_stay >= 0s
+    and rung.entry_time >= 0s
+    and rung.exit_time >= 0s
 }
 
 pub spec fn is_sound_pair<Level>(lower: Rung<Level>, upper: Rung<Level>) -> Bool {
@@ -225,6 +234,8 @@ spec fn is_true_error<Level: Equal>(
     :exit_not_below_entry(i) => is_sound_below(bottom, rungs, i) and rungs[i].exit >= rungs[i].entry
     :limit_inside_gap(i) => is_sound_below(bottom, rungs, i) and has_limit_inside(rungs[i])
     :negative_stay(i) => is_sound_below(bottom, rungs, i) and rungs[i].min_stay < 0s
+    :negative_time(i) =>
+      is_sound_below(bottom, rungs, i) and (rungs[i].entry_time < 0s or rungs[i].exit_time < 0s)
     :out_of_order(i) => is_sound_below(bottom, rungs, i)
       and any j in 0..i { not is_in_order(rungs[j], rungs[i]) }
     :limits_cross(i) => is_sound_below(bottom, rungs, i)

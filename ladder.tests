@@ -44,6 +44,11 @@ test "a stay can't be negative" {
   expect Ladder.new(Load.normal, [busy], bottom_stay: -1us) fails :negative_bottom_stay
 }
 
+test "an entry time or an exit time can't be negative" {
+  expect ladder_of([Rung { ..busy, entry_time: -1us }, critical]) fails :negative_time(0)
+  expect ladder_of([busy, Rung { ..critical, exit_time: -1us }]) fails :negative_time(1)
+}
+
 test "limits have to be finite" {
   bad = each(0.0 / 0.0, F64.infinity(), -F64.infinity())
   expect ladder_of([Rung { ..busy, max_entry: bad }]) fails :not_finite(0)
@@ -106,6 +111,7 @@ test "each error's message names its rung and its fault" {
     (LadderError.limit_inside_gap(2), "rung 2 has a max_entry below its entry"),
     (LadderError.limits_cross(2), "the limits would let rung 2's thresholds cross"),
     (LadderError.negative_stay(2), "rung 2 has a negative minimum stay"),
+    (LadderError.negative_time(2), "rung 2 has a negative entry time or exit time"),
     (LadderError.negative_bottom_stay, "the bottom level has a negative minimum stay"),
     (
       LadderError.bad_widening,

@@ -321,6 +321,8 @@ pub fn plain_ladder(bottom: Int, level: Int, exit: F64, entry: F64) -> Ladder<In
       and not result.rungs[0].is_urgent
       and result.rungs[0].max_entry is none
       and result.rungs[0].min_exit is none
+      and result.rungs[0].entry_time == 0s
+      and result.rungs[0].exit_time == 0s
   }
 
   Ladder.new(bottom, [Rung { level, entry, exit }])

@@ -17,6 +17,8 @@ test "the defaults are the ones in the README's tables" {
     is_urgent: false,
     max_entry: none,
     min_exit: none,
+    entry_time: 0s,
+    exit_time: 0s,
   }
 
   ladder = Ladder.new(Load.normal, [busy])

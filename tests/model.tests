@@ -28,7 +28,16 @@ fn Reading.reaches(self, entry: Int) -> Bool { (@units, @nudge) >= (entry, 0) }
 fn Reading.is_above(self, exit: Int) -> Bool { (@units, @nudge) > (exit, 0) }
 
 // Each step moves the entry up by `up`, and the exit down by `down`.
-data PlainRung { exit: Int, entry: Int, down: Int, up: Int, stay: Int, is_urgent: Bool }
+data PlainRung {
+  exit: Int,
+  entry: Int,
+  down: Int,
+  up: Int,
+  stay: Int,
+  is_urgent: Bool,
+  entry_time: Int = 0,
+  exit_time: Int = 0,
+}
 
 data PlainGap {
   stopped_for: Int = 0,
@@ -57,6 +66,10 @@ data Model {
 
 fn Model.entry(self, i: Int) -> Int { @rungs[i].entry + @rungs[i].up * @gaps[i].step }
 fn Model.exit(self, i: Int) -> Int { @rungs[i].exit - @rungs[i].down * @gaps[i].step }
+
+fn Model.time_to_cross(self, i: Int) -> Int {
+  if i < @level { @rungs[i].exit_time } else { @rungs[i].entry_time }
+}
 
 fn Model.tick(edit self) {
   @now += 1
@@ -102,8 +115,9 @@ fn Model.observe(edit self, reading: Reading) -> Change<Int>? {
   var to = 0
   for i, rung in @rungs {
     is_held = @stay_left > 0
-    keeps = i < from and (is_held or reading.is_above(@exit(i)))
-    enters = reading.reaches(@entry(i)) and (rung.is_urgent or not is_held)
+    is_confirmed = @gaps[i].run is some(ticks) and ticks >= @time_to_cross(i)
+    keeps = i < from and (is_held or not is_confirmed)
+    enters = i >= from and is_confirmed and (rung.is_urgent or not is_held)
     if keeps or enters { to = i + 1 }
   }
 
@@ -144,6 +158,8 @@ fn Model.tracker(self) -> Tracker<Int> {
       exit: @scale.value(plain.exit),
       min_stay: @scale.tick * plain.stay,
       is_urgent: plain.is_urgent,
+      entry_time: @scale.tick * plain.entry_time,
+      exit_time: @scale.tick * plain.exit_time,
       max_entry: if plain.up > 0 { @scale.value(plain.entry + plain.up * @steps) } else { none },
       min_exit: if plain.down > 0 { @scale.value(plain.exit - plain.down * @steps) } else { none },
     }
@@ -215,7 +231,16 @@ fn keep_their_order(lower: PlainRung, upper: PlainRung, steps: Int) -> Bool {
 
 fn random_model(edit rng: random.Rng, scale: Scale) -> Model {
   steps = 1 + rng.below(3)
-  rungs = if rng.below(2) == 0 { roomy_rungs(edit rng) } else { crowded_rungs(edit rng, steps) }
+  var rungs = if rng.below(2) == 0 { roomy_rungs(edit rng) } else { crowded_rungs(edit rng, steps) }
+
+  // Half of the ladders have no entry or exit times.
+  if rng.below(2) == 0 {
+    for edit rung in rungs {
+      rung.entry_time = rng.below(2) * rng.below(6)
+      rung.exit_time = rng.below(2) * rng.below(6)
+    }
+  }
+
   quick = rng.below(10)
   Model {
     scale,
@@ -289,6 +314,7 @@ fn compare(seed: u32) -> Set<RareCase> {
     if change is some(made) {
       model.note_rare_cases(made, reading, edit seen)
       before.note_stopped_clocks(made, edit seen)
+      before.note_waiting_runs(model, made, edit seen)
     }
   }
 
@@ -304,6 +330,10 @@ type RareCase =
   | moved_where_widened_gaps_meet
   | crossed_while_stopped
   | left_stopped
+  | rose_past_a_waiting_entry
+  | rose_short_of_a_waiting_entry
+  | fell_short_of_a_confirmed_exit
+  | urgent_after_waiting
 
 fn Model.note_rare_cases(self, change: Change<Int>, reading: Reading, edit seen: Set<RareCase>) {
   if change.reason is :urgent(cut) and cut < 1s { seen.add(:cut_under_a_second) }
@@ -323,6 +353,21 @@ fn Model.note_stopped_clocks(self, change: Change<Int>, edit seen: Set<RareCase>
     if gap.stopped_for == 0 { continue }
     is_crossed = (i < change.from) != (i < change.to)
     seen.add(if is_crossed { :crossed_while_stopped } else { :left_stopped })
+  }
+}
+
+// Looks at the runs as a change found them, and as it left them in `after`.
+fn Model.note_waiting_runs(self, after: Model, change: Change<Int>, edit seen: Set<RareCase>) {
+  if change.reason is :urgent(_) and @rungs[change.to - 1].entry_time > 0 {
+    seen.add(:urgent_after_waiting)
+  }
+
+  for i, gap in @gaps {
+    is_waiting = (gap.run else 0) < @time_to_cross(i)
+    if change.from <= i < change.to and is_waiting { seen.add(:rose_past_a_waiting_entry) }
+    if after.gaps[i].run is none { continue }
+    if change.reason is :rose { seen.add(:rose_short_of_a_waiting_entry) }
+    if change.reason is :fell and not is_waiting { seen.add(:fell_short_of_a_confirmed_exit) }
   }
 }
 

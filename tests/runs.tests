@@ -1,6 +1,6 @@
 // A run is an unbroken series of readings across a gap from the level.
-import hysteresis { Rung }
-import ./load { busy, change_at, critical, levels_after, second, tracker_of }
+import hysteresis { Change, Rung }
+import ./load { Load, busy, change_at, critical, levels_after, second, tracker_of }
 
 const staying_busy = Rung { ..busy, min_stay: 60s }
 
@@ -35,4 +35,88 @@ test "a crossing ends a run, so the way back has one of its own" {
   for time, reading in [75.0, 50.0, 75.0] {
     expect change_at(edit tracker, time, reading).run_began == second(time)
   }
+}
+
+test "a rise waits for an unbroken run that lasts the entry time" {
+  var tracker = tracker_of([Rung { ..busy, entry_time: 30s }])
+  expect levels_after(edit tracker, [(0, 75.0), (20, 69.0), (25, 70.0)]).all(it => it == :normal)
+  expect tracker.observe(second(40), 0.0 / 0.0) fails :not_finite
+  expect tracker.observe(second(54), 75.0) is none
+  expect tracker.observe(second(55), 71.0) == Change<Load> {
+    from: :normal,
+    to: :busy,
+    at: second(55),
+    reading: 71.0,
+    threshold: 70.0,
+    reason: :rose,
+    run_began: second(25),
+  }
+}
+
+test "a run is confirmed after exactly its time, and only by a reading" {
+  var tracker = tracker_of([Rung { ..busy, entry_time: 30s, exit_time: 10s }])
+  expect tracker.observe(second(0), 75.0) is none
+  expect tracker.observe(second(30) - 1us, 75.0) is none
+  expect tracker.observe(second(30), 75.0)?.to == :busy
+  expect tracker.observe(second(30), 50.0) is none
+  expect tracker.observe(second(40) - 1us, 50.0) is none
+  (reading, level) = each((50.0, Load.normal), (65.0, Load.busy))
+  expect levels_after(edit tracker, [(40, reading)]) == [level]
+}
+
+test "a rise goes to the highest confirmed entry, though one between isn't confirmed" {
+  var tracker = tracker_of([Rung { ..busy, entry_time: 60s }, Rung { ..critical, entry_time: 10s }])
+  expect levels_after(edit tracker, [(0, 75.0), (5, 95.0)]) == [:normal, :normal]
+  change = change_at(edit tracker, 15, 95.0)
+  expect (change.from, change.to, change.run_began) == (:normal, :critical, second(5))
+}
+
+const waiting_busy = Rung { ..staying_busy, entry_time: 10s }
+const waiting_critical = Rung { ..critical, entry_time: 30s }
+
+test "an urgent level serves its entry time, and then cuts a stay short" {
+  var tracker = tracker_of([waiting_busy, Rung { ..waiting_critical, is_urgent: true }])
+  expect levels_after(edit tracker, [(0, 95.0), (10, 95.0), (20, 95.0)]) == [:normal, :busy, :busy]
+  change = change_at(edit tracker, 30, 95.0)
+  expect (change.to, change.reason, change.run_began) == (:critical, :urgent(40s), second(0))
+}
+
+test "a level that isn't urgent waits for the stay as well, and its run carries on" {
+  var tracker = tracker_of([waiting_busy, waiting_critical])
+  expect levels_after(edit tracker, [(0, 95.0), (10, 95.0), (20, 95.0), (30, 95.0)])
+    == [:normal, :busy, :busy, :busy]
+  change = change_at(edit tracker, 70, 95.0)
+  expect (change.to, change.reason, change.run_began) == (:critical, :rose, second(0))
+}
+
+test "a fall waits for every exit on the way" {
+  var tracker = tracker_of([Rung { ..busy, exit_time: 10s }, Rung { ..critical, exit_time: 60s }])
+  expect levels_after(edit tracker, [(0, 95.0), (100, 20.0), (110, 20.0)])
+    == [:critical, :critical, :critical]
+  change = change_at(edit tracker, 160, 20.0)
+  expect (change.from, change.to, change.threshold, change.run_began)
+    == (:critical, :normal, 60.0, second(100))
+}
+
+test "a fall goes as far as the exits are confirmed, and the rest of the way later" {
+  var tracker = tracker_of([Rung { ..busy, exit_time: 60s }, Rung { ..critical, exit_time: 10s }])
+  expect levels_after(edit tracker, [(0, 95.0), (100, 20.0)]) == [:critical, :critical]
+  for (time, level) in [(110, Load.busy), (160, Load.normal)] {
+    change = change_at(edit tracker, time, 20.0)
+    expect (change.to, change.run_began) == (level, second(100))
+  }
+}
+
+test "an exit time can be served during a stay" {
+  var tracker = tracker_of([Rung { ..staying_busy, exit_time: 20s }])
+  expect levels_after(edit tracker, [(0, 75.0), (30, 50.0), (55, 50.0)]) == [:busy, :busy, :busy]
+  change = change_at(edit tracker, 60, 50.0)
+  expect (change.to, change.run_began) == (:normal, second(30))
+}
+
+test "an entry time that runs past the end of time is never served" {
+  forever = Duration.from_ms(Int.max_value())
+  var tracker = tracker_of([Rung { ..busy, entry_time: forever }])
+  expect tracker.observe(second(0), 75.0) is none
+  expect tracker.observe(second(0) + forever, 75.0) is none
 }

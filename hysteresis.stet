@@ -33,6 +33,14 @@ pub data Change<Level> {
   run_began: Moment,
 }
 
+// An unbroken series of readings across a gap from the level.
+pub data Run {
+  began: Moment,
+  // What remains of the entry time if the level is below the gap, or of the exit time if it's
+  // above.
+  left: Duration,
+}
+
 pub type ReadingError = not_finite | earlier_than(Moment)
 
 pub ReadingError is Shown {
@@ -155,6 +163,28 @@ fn Tracker.gap_at(self, i: Size, at: Moment) -> Gap {
   @ladder.rungs[i].gap_after(step, @ladder.widening.steps)
 }
 
+// Returns the run across a level's gap at a time, if there is one. No history is kept, so for a
+// time before the last reading, it answers for the time of that reading.
+pub fn Tracker.run(self, level: Level, at: Moment) -> Run? {
+  spec now = max(at, @latest else at)
+
+  claim if result is not none { @ladder.rungs.any(rung => rung.level == level) }
+  claim every i, rung in @ladder.rungs {
+    if rung.level == level { result?.began == @run_start(i) }
+  }
+
+  // What's left is exact to the microsecond, and zero once the time has been served.
+  claim every i, rung in @ladder.rungs {
+    if rung.level == level and result is some(run) {
+      run.left.micros() == max(run.began.micros() + @time_to_cross(i).micros() - now.micros(), 0)
+    }
+  }
+
+  i = try @ladder.rungs.find_where(rung => rung.level == level)
+  began = try @run_start(i)
+  Run { began, left: @run_left(i, max(at, try @latest)) }
+}
+
 // Returns when a gap's run began, if it has one.
 internal fn Tracker.run_start(self, i: Size) -> Moment? {
   require i < @ladder.rungs.size
@@ -167,12 +197,16 @@ spec fn Tracker.is_across(self, i: Size, at: Moment, reading: F64) -> Bool {
   if @height > i { reading <= @gap_at(i, at).exit } else { reading >= @gap_at(i, at).entry }
 }
 
+// The time that was declared for crossing a gap from the current level.
+internal spec fn Tracker.time_to_cross(self, i: Size) -> Duration {
+  if @height > i { @ladder.rungs[i].exit_time } else { @ladder.rungs[i].entry_time }
+}
+
 // Whether a next reading would be across a gap, and come at least the declared time after the first
 // of its run.
 spec fn Tracker.confirms(self, i: Size, at: Moment, reading: F64) -> Bool {
-  rung = @ladder.rungs[i]
-  time = if @height > i { rung.exit_time } else { rung.entry_time }
-  @is_across(i, at, reading) and at.micros() >= (@run_start(i) else at).micros() + time.micros()
+  @is_across(i, at, reading)
+    and at.micros() >= (@run_start(i) else at).micros() + @time_to_cross(i).micros()
 }
 
 // Takes in a reading, and returns the change that it causes, if any. One change may pass several

@@ -1,6 +1,6 @@
 // Compares the package with a plain version, which works in whole units and lives through every
 // tick, whether or not it has a reading. A Scale says what those are in real times and numbers.
-import hysteresis { Change, Gap, Ladder, ReadingError, Reason, Rung, Tracker, Widening }
+import hysteresis { Change, Gap, Ladder, ReadingError, Reason, Run, Rung, Tracker, Widening }
 import random
 
 data Scale { start: Moment, tick: Duration, zero: Int, unit: F64 }
@@ -274,6 +274,11 @@ fn Model.gap(self, i: Int) -> Gap {
   Gap { exit: @scale.value(@exit(i)), entry: @scale.value(@entry(i)) }
 }
 
+fn Model.run(self, i: Int) -> Run? {
+  ticks = try @gaps[i].run
+  Run { began: @scale.time(@now - ticks), left: @scale.tick * max(@time_to_cross(i) - ticks, 0) }
+}
+
 // Returns a reading that has to be refused, and why. The model is never told of it.
 fn Model.bad_reading(self, edit rng: random.Rng) -> (Moment, F64, ReadingError) {
   if @latest is some(ticks) and rng.below(2) == 0 {
@@ -305,6 +310,7 @@ fn compare(seed: u32) -> Set<RareCase> {
     at = scale.time(model.now)
     expect tracker.stay_left(at) == scale.tick * model.stay_left
     for i in 0..model.rungs.size { expect tracker.gap(i + 1, at) == model.gap(i) }
+    for i in 0..model.rungs.size { expect tracker.run(i + 1, at) == model.run(i) }
 
     reading = model.random_reading(edit rng)
     before = model

@@ -1,5 +1,5 @@
 // A run is an unbroken series of readings across a gap from the level.
-import hysteresis { Change, Rung }
+import hysteresis { Change, Run, Rung }
 import ./load { Load, busy, change_at, critical, levels_after, second, tracker_of }
 
 const staying_busy = Rung { ..busy, min_stay: 60s }
@@ -39,9 +39,12 @@ test "a crossing ends a run, so the way back has one of its own" {
 
 test "a rise waits for an unbroken run that lasts the entry time" {
   var tracker = tracker_of([Rung { ..busy, entry_time: 30s }])
-  expect levels_after(edit tracker, [(0, 75.0), (20, 69.0), (25, 70.0)]).all(it => it == :normal)
+  expect levels_after(edit tracker, [(0, 75.0), (20, 69.0)]) == [:normal, :normal]
+  expect tracker.run(:busy, second(20)) is none
+  expect tracker.observe(second(25), 70.0) is none
   expect tracker.observe(second(40), 0.0 / 0.0) fails :not_finite
   expect tracker.observe(second(54), 75.0) is none
+  expect tracker.run(:busy, second(54)) == Run { began: second(25), left: 1s }
   expect tracker.observe(second(55), 71.0) == Change<Load> {
     from: :normal,
     to: :busy,
@@ -51,6 +54,8 @@ test "a rise waits for an unbroken run that lasts the entry time" {
     reason: :rose,
     run_began: second(25),
   }
+
+  expect tracker.run(:busy, second(55)) is none
 }
 
 test "a run is confirmed after exactly its time, and only by a reading" {
@@ -85,6 +90,7 @@ test "a level that isn't urgent waits for the stay as well, and its run carries 
   var tracker = tracker_of([waiting_busy, waiting_critical])
   expect levels_after(edit tracker, [(0, 95.0), (10, 95.0), (20, 95.0), (30, 95.0)])
     == [:normal, :busy, :busy, :busy]
+  expect tracker.run(:critical, second(30)) == Run { began: second(0), left: 0s }
   change = change_at(edit tracker, 70, 95.0)
   expect (change.to, change.reason, change.run_began) == (:critical, :rose, second(0))
 }
@@ -119,4 +125,32 @@ test "an entry time that runs past the end of time is never served" {
   var tracker = tracker_of([Rung { ..busy, entry_time: forever }])
   expect tracker.observe(second(0), 75.0) is none
   expect tracker.observe(second(0) + forever, 75.0) is none
+}
+
+test "what's left of a run counts down to zero between readings, and the level stays put" {
+  var tracker = tracker_of([waiting_busy])
+  _ = tracker.observe(second(0), 75.0)
+  (at, left) = each((second(0), 10s), (second(10) - 1us, 1us), (second(10), 0s), (second(99), 0s))
+  expect tracker.run(:busy, at) == Run { began: second(0), left }
+  expect tracker.level() == :normal
+}
+
+test "the run of a level that has been reached is toward its exit" {
+  var tracker = tracker_of([Rung { ..busy, entry_time: 1h, exit_time: 10s }, critical])
+  expect levels_after(edit tracker, [(0, 95.0), (5, 20.0)]) == [:critical, :busy]
+  expect tracker.run(:busy, second(8)) == Run { began: second(5), left: 7s }
+  expect tracker.run(:critical, second(8)) is none
+}
+
+test "there's no run before any reading, for the bottom level, or for one that isn't on the ladder" {
+  var tracker = tracker_of([waiting_busy])
+  expect tracker.run(:busy, second(0)) is none
+  _ = tracker.observe(second(0), 95.0)
+  expect tracker.run(each(Load.normal, Load.critical), second(0)) is none
+}
+
+test "asked about a time before the last reading, a run is as that reading left it" {
+  var tracker = tracker_of([waiting_busy])
+  _ = levels_after(edit tracker, [(5, 75.0), (9, 75.0)])
+  expect tracker.run(:busy, second(each(0, 5, 8, 9))) == Run { began: second(5), left: 6s }
 }

@@ -55,7 +55,8 @@ pub ReadingError is Shown {
 // Follows one series of readings up and down a ladder.
 //
 // A gap's run is an unbroken series of readings across that gap from the level. Thresholds keep
-// their order, so the gaps that have a run are just those between `height` and `called_for`.
+// their order, so the gaps that have a run are just those between `height` and `called_for`,
+// until a silence ends them all.
 //
 // The sizes are in a `where` as well as a claim. An importer's release proves each index again for
 // its own type of level, without the type's claims. test/importer.sh checks that it can.
@@ -170,7 +171,7 @@ pub fn Tracker.run(self, level: Level, at: Moment) -> Run? {
 
   claim if result is not none { @ladder.rungs.any(rung => rung.level == level) }
   claim every i, rung in @ladder.rungs {
-    if rung.level == level { result?.began == @run_start(i) }
+    if rung.level == level { result?.began == @run_start(i, at) }
   }
 
   // What's left is exact to the microsecond, and zero once the time has been served.
@@ -181,15 +182,20 @@ pub fn Tracker.run(self, level: Level, at: Moment) -> Run? {
   }
 
   i = try @ladder.rungs.find_where(rung => rung.level == level)
-  began = try @run_start(i)
+  began = try @run_start(i, at)
   Run { began, left: @run_left(i, max(at, try @latest)) }
 }
 
-// Returns when a gap's run began, if it has one.
-internal fn Tracker.run_start(self, i: Size) -> Moment? {
+// Returns when a gap's run began, if it still has one at a time.
+internal fn Tracker.run_start(self, i: Size, at: Moment) -> Moment? {
   require i < @ladder.rungs.size
 
-  if (@height > i) == (@called_for > i) { none } else { @run_starts[i] }
+  if (@height > i) == (@called_for > i) or @is_silent(at) { none } else { @run_starts[i] }
+}
+
+// Whether the time since the last accepted reading exceeds the longest silence.
+fn Tracker.is_silent(self, at: Moment) -> Bool {
+  @ladder.longest_silence is some(longest) and @latest is some(latest) and at - latest > longest
 }
 
 // Whether a reading is across a gap from the level.
@@ -206,7 +212,7 @@ internal spec fn Tracker.time_to_cross(self, i: Size) -> Duration {
 // of its run.
 spec fn Tracker.confirms(self, i: Size, at: Moment, reading: F64) -> Bool {
   @is_across(i, at, reading)
-    and at.micros() >= (@run_start(i) else at).micros() + @time_to_cross(i).micros()
+    and at.micros() >= (@run_start(i, at) else at).micros() + @time_to_cross(i).micros()
 }
 
 // Takes in a reading, and returns the change that it causes, if any. One change may pass several
@@ -247,10 +253,10 @@ pub fn Tracker.observe(edit self, at: Moment, reading: F64) -> Change<Level>? fa
   claim if succeeds and result is some(change) {
     if @height > before.height {
       change.threshold == before.gap_at(@height - 1, at).entry
-        and change.run_began == (before.run_start(@height - 1) else at)
+        and change.run_began == (before.run_start(@height - 1, at) else at)
     } else {
       change.threshold == before.gap_at(@height, at).exit
-        and change.run_began == (before.run_start(@height) else at)
+        and change.run_began == (before.run_start(@height, at) else at)
     }
   }
 
@@ -261,9 +267,9 @@ pub fn Tracker.observe(edit self, at: Moment, reading: F64) -> Change<Level>? fa
   claim if succeeds {
     every i in 0..@ladder.rungs.size {
       if before.is_across(i, at, reading) and (@height > i) == (before.height > i) {
-        @run_start(i) == (before.run_start(i) else at)
+        @run_start(i, at) == (before.run_start(i, at) else at)
       } else {
-        @run_start(i) is none
+        @run_start(i, at) is none
       }
     }
   }
@@ -365,7 +371,7 @@ fn Tracker.height_for(self, at: Moment, reading: F64) -> Size {
 fn Tracker.note_runs(edit self, at: Moment, wanted: Size) {
   require wanted <= @ladder.rungs.size
 
-  for i in min(@height, wanted)..max(@height, wanted) { @run_starts[i] = @run_start(i) else at }
+  for i in min(@height, wanted)..max(@height, wanted) { @run_starts[i] = @run_start(i, at) else at }
   @called_for = wanted
   @latest = at
 }

@@ -73,6 +73,7 @@ pub type LadderError =
   | negative_time(Int)
   | negative_bottom_stay
   | bad_widening
+  | bad_silence
 
 pub LadderError is Shown {
   fn text(self) -> Text {
@@ -88,6 +89,7 @@ pub LadderError is Shown {
       :negative_time(i) => "rung {i} has a negative entry time or exit time"
       :negative_bottom_stay => "the bottom level has a negative minimum stay"
       :bad_widening => "widening needs reversals and steps above 0, and 0s <= quick < calm"
+      :bad_silence => "the longest silence has to be above 0s"
     }
   }
 }
@@ -99,31 +101,41 @@ pub type Ladder<Level: Owned + Copy + Equal> {
   pub readonly rungs: List<Rung<Level>>,
   pub readonly bottom_stay: Duration,
   pub readonly widening: Widening,
+  pub readonly longest_silence: Duration?,
 } where widening.calm > 0s and widening.reversals > 0
   claim is_sound(@bottom, @rungs) and @bottom_stay >= 0s and @widening.is_sound()
+  claim is_sound_silence(@longest_silence)
 
 // Checks a ladder, whose rungs are given from the lowest to the highest. `bottom_stay` is the
-// bottom level's minimum stay.
+// bottom level's minimum stay. Every run ends once more than `longest_silence` has passed since the
+// last accepted reading.
 pub fn Ladder.new(
   take bottom: Level,
   rungs: [Rung<Level>],
   bottom_stay: Duration = 0s,
   widening: Widening = Widening {},
+  longest_silence: Duration? = none,
 ) -> Ladder<Level> fails LadderError {
-  claim succeeds == (is_sound(old bottom, rungs) and bottom_stay >= 0s and widening.is_sound())
+  claim succeeds
+    == (is_sound(old bottom, rungs)
+      and bottom_stay >= 0s
+      and widening.is_sound()
+      and is_sound_silence(longest_silence))
   claim if succeeds {
     identical(result.bottom, old bottom)
       and identical(result.rungs, rungs)
       and result.bottom_stay == bottom_stay
       and result.widening == widening
+      and result.longest_silence == longest_silence
   }
 
   claim if fails error {
-    is_true_error(error, old bottom, rungs, bottom_stay, widening)
+    is_true_error(error, old bottom, rungs, bottom_stay, widening, longest_silence)
   }
 
   if bottom_stay < 0s { fail :negative_bottom_stay }
   if not widening.is_valid() { fail :bad_widening }
+  if longest_silence is some(silence) and silence <= 0s { fail :bad_silence }
   for i, rung in rungs {
     rung.check(i)
 
@@ -136,7 +148,7 @@ pub fn Ladder.new(
     if not below.all(lower => lower.stays_clear_of(rung)) { fail :limits_cross(i) }
   }
 
-  Ladder { bottom, rungs, bottom_stay, widening }
+  Ladder { bottom, rungs, bottom_stay, widening, longest_silence }
 }
 
 // Returns the level that's this many rungs above the bottom.
@@ -217,6 +229,10 @@ pub spec fn is_sound_pair<Level>(lower: Rung<Level>, upper: Rung<Level>) -> Bool
     and (if lower.entry <= upper.exit { highest <= lowest })
 }
 
+spec fn is_sound_silence(longest: Duration?) -> Bool {
+  if longest is some(silence) { silence > 0s } else { true }
+}
+
 // An error names a fault that's really there, and the lowest rung that has one.
 spec fn is_true_error<Level: Equal>(
   error: LadderError,
@@ -224,10 +240,12 @@ spec fn is_true_error<Level: Equal>(
   rungs: [Rung<Level>],
   bottom_stay: Duration,
   widening: Widening,
+  longest_silence: Duration?,
 ) -> Bool {
   match error {
     :negative_bottom_stay => bottom_stay < 0s
     :bad_widening => not widening.is_sound()
+    :bad_silence => not is_sound_silence(longest_silence)
     :repeated_level(i) => is_sound_below(bottom, rungs, i)
       and (rungs[i].level == bottom or any j in 0..i { rungs[j].level == rungs[i].level })
     :not_finite(i) => is_sound_below(bottom, rungs, i) and not is_finite_rung(rungs[i])

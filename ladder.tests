@@ -101,6 +101,11 @@ test "calm has to be longer than quick, if only by a microsecond" {
   expect Ladder.new(Load.normal, [busy], widening: accepted).widening == accepted
 }
 
+test "a longest silence has to be above zero" {
+  expect Ladder.new(Load.normal, [busy], longest_silence: each(0s, -1us)) fails :bad_silence
+  expect Ladder.new(Load.normal, [busy], longest_silence: 1us).longest_silence == 1us
+}
+
 expect "{LadderError.exit_not_below_entry(2)}" == "rung 2 needs an exit that's below its entry"
 
 test "each error's message names its rung and its fault" {
@@ -112,6 +117,7 @@ test "each error's message names its rung and its fault" {
     (LadderError.limits_cross(2), "the limits would let rung 2's thresholds cross"),
     (LadderError.negative_stay(2), "rung 2 has a negative minimum stay"),
     (LadderError.negative_time(2), "rung 2 has a negative entry time or exit time"),
+    (LadderError.bad_silence, "the longest silence has to be above 0s"),
     (LadderError.negative_bottom_stay, "the bottom level has a negative minimum stay"),
     (
       LadderError.bad_widening,

@@ -316,6 +316,7 @@ pub fn plain_ladder(bottom: Int, level: Int, exit: F64, entry: F64) -> Ladder<In
   claim succeeds == (level != bottom and exit.is_finite() and entry.is_finite() and exit < entry)
   claim if succeeds {
     result.bottom_stay == 0s
+      and result.longest_silence is none
       and result.widening == Widening { quick: 1m, reversals: 3, steps: 4, calm: 10m }
       and result.rungs[0].min_stay == 0s
       and not result.rungs[0].is_urgent

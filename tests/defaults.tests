@@ -23,6 +23,7 @@ test "the defaults are the ones in the README's tables" {
 
   ladder = Ladder.new(Load.normal, [busy])
   expect ladder.bottom_stay == 0s and ladder.widening == Widening {}
+  expect ladder.longest_silence is none
 }
 
 test "by default no level has a stay, and no threshold moves" {

@@ -58,6 +58,7 @@ data Model {
   reversals: Int,
   steps: Int,
   calm: Int,
+  longest_silence: Int?,
   now: Int = 0,
   latest: Int? = none,
   level: Int = 0,
@@ -74,8 +75,9 @@ fn Model.time_to_cross(self, i: Int) -> Int {
 fn Model.tick(edit self) {
   @now += 1
   if @stay_left > 0 { @stay_left -= 1 }
+  is_silent = @latest is some(latest) and @longest_silence is some(ticks) and @now > latest + ticks
   for edit gap in @gaps {
-    gap.run = gap.run.map(ticks => ticks + 1)
+    gap.run = if is_silent { none } else { gap.run.map(ticks => ticks + 1) }
     if gap.stopped_for > 0 {
       gap.stopped_for -= 1
       continue
@@ -172,7 +174,8 @@ fn Model.tracker(self) -> Tracker<Int> {
     calm: @scale.tick * @calm,
   }
 
-  Tracker.new(Ladder<Int>.new(0, rungs, @scale.tick * @bottom_stay, widening))
+  silence = @longest_silence.map(ticks => @scale.tick * ticks)
+  Tracker.new(Ladder<Int>.new(0, rungs, @scale.tick * @bottom_stay, widening, silence))
 }
 
 fn random_rung(edit rng: random.Rng, exit: Int, entry: Int) -> PlainRung {
@@ -251,6 +254,7 @@ fn random_model(edit rng: random.Rng, scale: Scale) -> Model {
     reversals: 1 + rng.below(3),
     steps,
     calm: quick + 1 + rng.below(20),
+    longest_silence: if rng.below(2) == 0 { some(1 + rng.below(4)) } else { none },
   }
 }
 
@@ -279,6 +283,8 @@ fn Model.run(self, i: Int) -> Run? {
   Run { began: @scale.time(@now - ticks), left: @scale.tick * max(@time_to_cross(i) - ticks, 0) }
 }
 
+fn Model.has_run(self) -> Bool { @gaps.any(gap => gap.run is not none) }
+
 // Returns a reading that has to be refused, and why. The model is never told of it.
 fn Model.bad_reading(self, edit rng: random.Rng) -> (Moment, F64, ReadingError) {
   if @latest is some(ticks) and rng.below(2) == 0 {
@@ -300,7 +306,9 @@ fn compare(seed: u32) -> Set<RareCase> {
   var tracker = model.tracker()
   var seen = Set<RareCase>()
   for _ in 0..300 {
+    had_run = model.has_run()
     model.pause(edit rng)
+    if had_run and not model.has_run() { seen.add(:ended_by_silence) }
     while rng.below(5) == 0 {
       (bad_at, bad_value, error) = model.bad_reading(edit rng)
       expect tracker.observe(bad_at, bad_value) fails found and found == error
@@ -340,6 +348,7 @@ type RareCase =
   | rose_short_of_a_waiting_entry
   | fell_short_of_a_confirmed_exit
   | urgent_after_waiting
+  | ended_by_silence
 
 fn Model.note_rare_cases(self, change: Change<Int>, reading: Reading, edit seen: Set<RareCase>) {
   if change.reason is :urgent(cut) and cut < 1s { seen.add(:cut_under_a_second) }

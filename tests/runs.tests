@@ -1,5 +1,5 @@
 // A run is an unbroken series of readings across a gap from the level.
-import hysteresis { Change, Run, Rung }
+import hysteresis { Change, Ladder, Run, Rung, Tracker }
 import ./load { Load, busy, change_at, critical, levels_after, second, tracker_of }
 
 const staying_busy = Rung { ..busy, min_stay: 60s }
@@ -153,4 +153,38 @@ test "asked about a time before the last reading, a run is as that reading left 
   var tracker = tracker_of([waiting_busy])
   _ = levels_after(edit tracker, [(5, 75.0), (9, 75.0)])
   expect tracker.run(:busy, second(each(0, 5, 8, 9))) == Run { began: second(5), left: 6s }
+}
+
+fn tracker_with_silence(rung: Rung<Load>) -> Tracker<Load> {
+  Tracker.new(Ladder.new(Load.normal, [rung], longest_silence: 20s))
+}
+
+test "a run ends when the time since the last reading exceeds the longest silence" {
+  var tracker = tracker_with_silence(Rung { ..busy, entry_time: 30s })
+  expect tracker.observe(second(0), 75.0) is none
+  expect tracker.run(:busy, second(20)) == Run { began: second(0), left: 10s }
+  expect tracker.run(:busy, each(second(20) + 1us, second(21))) is none
+  expect levels_after(edit tracker, [(21, 75.0), (41, 75.0)]) == [:normal, :normal]
+  change = change_at(edit tracker, 51, 75.0)
+  expect (change.to, change.run_began) == (:busy, second(21))
+}
+
+test "a refused reading doesn't break a silence" {
+  var tracker = tracker_with_silence(Rung { ..busy, exit_time: 30s })
+  expect levels_after(edit tracker, [(0, 75.0), (10, 50.0)]) == [:busy, :busy]
+  expect tracker.observe(second(25), 0.0 / 0.0) fails :not_finite
+  expect tracker.observe(second(40), 50.0) is none
+  expect tracker.run(:busy, second(40)) == Run { began: second(40), left: 30s }
+}
+
+test "readings that are further apart than the longest silence only confirm a time of zero" {
+  (entry_time, level) = each((1us, Load.normal), (0s, Load.busy))
+  var tracker = tracker_with_silence(Rung { ..busy, entry_time })
+  expect levels_after(edit tracker, List.filled_by(9, i => (21 * i, 75.0))) == List.filled(9, level)
+}
+
+test "by default no silence ends a run" {
+  var tracker = tracker_of([waiting_busy])
+  expect tracker.observe(second(0), 75.0) is none
+  expect change_at(edit tracker, 500_000_000_000, 75.0).run_began == second(0)
 }

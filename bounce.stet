@@ -1,8 +1,9 @@
 // Decides how many steps one gap has widened by, from the times at which it was crossed.
 
 // When gaps widen and narrow. Each gap keeps its own count, and measures `quick` and `calm` on its
-// own clock. A crossing stops that clock for the minimum stay of the level that it led to, since
-// time for which a stay holds the level doesn't show that the readings have settled.
+// own clock. A crossing stops that clock for the minimum stay of the level that it led to, or for
+// the time that it takes to confirm the way back if that's longer. Time for which the level has to
+// wait doesn't show that the readings have settled.
 pub data Widening {
   // A reversal is quick if it crosses a gap no later than this after the last crossing.
   quick: Duration = 1m,
@@ -32,7 +33,7 @@ pub spec fn Widening.is_sound(self) -> Bool {
 pub data Bounce {
   crossed_at: Moment? = none,
   // How long the gap's clock stops for, from that crossing. It's kept as a length, since the end of
-  // a long stay may lie beyond the last Moment.
+  // a long stop may lie beyond the last Moment.
   stop: Duration = 0s,
   // How long the clock ran up to that crossing, from the last quick reversal or else from the first
   // crossing. The next two fields are as that reversal left them.
@@ -73,13 +74,13 @@ fn Bounce.since_crossing(self, at: Moment) -> Duration {
   max(at - last - @stop, 0s)
 }
 
-// Records a crossing that led to a level with this minimum stay. A gap is crossed upward and
+// Records a crossing that stops the gap's clock for this long. A gap is crossed upward and
 // downward in turn, so each crossing but the first is a reversal.
-pub fn Bounce.cross(edit self, at: Moment, stay: Duration, widening: Widening) {
+pub fn Bounce.cross(edit self, at: Moment, stop: Duration, widening: Widening) {
   require widening.calm > 0s, widening.reversals > 0
-  proved require @fits(widening), stay >= 0s
+  proved require @fits(widening), stop >= 0s
 
-  claim @fits(widening) and @follows_crossing(old self, at, stay, widening)
+  claim @fits(widening) and @follows_crossing(old self, at, stop, widening)
 
   waited = @since_crossing(at)
   calm = @earlier_calm + waited
@@ -99,18 +100,18 @@ pub fn Bounce.cross(edit self, at: Moment, stay: Duration, widening: Widening) {
   }
 
   @crossed_at = at
-  @stop = stay
+  @stop = stop
 }
 
-// Whether this is what one crossing at this time, to a level with this stay, makes of `before`.
+// Whether this is what one crossing at this time, with this stop, makes of `before`.
 pub spec fn Bounce.follows_crossing(
   self,
   before: Bounce,
   at: Moment,
-  stay: Duration,
+  stop: Duration,
   widening: Widening,
 ) -> Bool {
-  if @crossed_at != at or @stop != stay { return false }
+  if @crossed_at != at or @stop != stop { return false }
 
   is_quick = before.crossed_at is some(last)
     and (at - last).micros() <= before.stop.micros() + widening.quick.micros()

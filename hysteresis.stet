@@ -88,7 +88,7 @@ pub type Tracker<Level: Owned + Copy + Equal> {
   claim every state in @bounces {
     if state.crossed_at is some(crossed) { @changed_at is some(changed) and crossed <= changed }
   }
-  claim every state in @bounces { state.stop <= @ladder.longest_stay() }
+  claim every state in @bounces { state.stop <= @ladder.longest_wait() }
 
 // Starts at the bottom level.
 pub fn Tracker.new(take ladder: Ladder<Level>) -> Tracker<Level> {
@@ -117,6 +117,11 @@ pub fn Tracker.level(self) -> Level {
 // The minimum stay that was declared for the current level.
 internal spec fn Tracker.stay(self) -> Duration {
   if @height == 0 { @ladder.bottom_stay } else { @ladder.rungs[@height - 1].min_stay }
+}
+
+// How long a crossing that led to the current level stops a gap's clock for.
+internal spec fn Tracker.stop(self, i: Size) -> Duration {
+  max(@stay(), @ladder.time_to_go_back(i, @height))
 }
 
 // Returns how much of the level's minimum stay remains at a time. Only a reading changes the level,
@@ -316,10 +321,10 @@ pub fn Tracker.observe(edit self, at: Moment, reading: F64) -> Change<Level>? fa
   }
 
   // A change counts as one crossing of each gap that it passes, and stops that gap's clock for the
-  // new level's stay. Nothing else touches a gap.
+  // longer of the new level's stay and the time needed to go back. Nothing else touches a gap.
   claim every i, state in @bounces {
     if (@height > i) != (before.height > i) {
-      state.follows_crossing(before.bounces[i], at, @stay(), @ladder.widening)
+      state.follows_crossing(before.bounces[i], at, @stop(i), @ladder.widening)
     } else {
       state == before.bounces[i]
     }
@@ -338,17 +343,25 @@ pub fn Tracker.observe(edit self, at: Moment, reading: F64) -> Change<Level>? fa
   from = @level()
   (reason, threshold, run_began) = @reason_for(target, at, stay_left)
   stay = @ladder.min_stay_at(target)
-  for i in min(@height, target)..max(@height, target) {
+  var longest_exit = 0s
+  for i in reverse min(@height, target)..max(@height, target) {
     // The prover can do without this, but slowly, and every importer's release proves it again.
     invariant @bounces.size == before.bounces.size and every j, state in @bounces {
-      if min(@height, target) <= j < i {
-        state.follows_crossing(before.bounces[j], at, stay, @ladder.widening)
+      if i <= j < max(@height, target) {
+        stop = max(stay, @ladder.time_to_go_back(j, target))
+        state.follows_crossing(before.bounces[j], at, stop, @ladder.widening)
       } else {
         state == before.bounces[j]
       }
     }
 
-    @bounces[i].cross(at, stay, @ladder.widening)
+    invariant if target > @height {
+      longest_exit == if i < target { @ladder.time_to_go_back(i, target) } else { 0s }
+    }
+
+    longest_exit = max(longest_exit, @ladder.rungs[i].exit_time)
+    way_back = if target > @height { longest_exit } else { @ladder.rungs[i].entry_time }
+    @bounces[i].cross(at, max(stay, way_back), @ladder.widening)
   }
 
   @height = target

@@ -164,12 +164,33 @@ internal fn Ladder.min_stay_at(self, height: Size) -> Duration {
   if height == 0 { @bottom_stay } else { @rungs[height - 1].min_stay }
 }
 
-internal spec fn Ladder.longest_stay(self) -> Duration {
-  claim result >= @bottom_stay and every rung in @rungs { result >= rung.min_stay }
-  claim result == @bottom_stay or any rung in @rungs { result == rung.min_stay }
+// How long it takes to confirm the way back across gap `i`, from this height.
+internal spec fn Ladder.time_to_go_back(self, i: Int, height: Int) -> Duration {
+  require 0 <= i < @rungs.size, 0 <= height <= @rungs.size
 
-  max(@bottom_stay, @rungs.map(rung => rung.min_stay).max() else @bottom_stay)
+  claim if height <= i {
+    result == @rungs[i].entry_time
+  } else {
+    (every j in i..height { result >= @rungs[j].exit_time })
+      and any j in i..height { result == @rungs[j].exit_time }
+  }
+
+  decreases height - i
+
+  if height <= i { return @rungs[i].entry_time }
+  if height == i + 1 { return @rungs[i].exit_time }
+  max(@rungs[i].exit_time, @time_to_go_back(i + 1, height))
 }
+
+// The longest stay, entry time or exit time.
+internal spec fn Ladder.longest_wait(self) -> Duration {
+  claim result >= @bottom_stay and every rung in @rungs { result >= rung.longest_wait() }
+  claim result == @bottom_stay or any rung in @rungs { result == rung.longest_wait() }
+
+  max(@bottom_stay, @rungs.map(rung => rung.longest_wait()).max() else @bottom_stay)
+}
+
+spec fn Rung.longest_wait(self) -> Duration { max(@min_stay, max(@entry_time, @exit_time)) }
 
 // Checks what doesn't depend on the other rungs.
 fn Rung.check(self, position: Int) fails LadderError {

@@ -106,15 +106,16 @@ pub proof fn waiting_never_widens(tracker: Tracker<Int>, i: Size, at: Moment, la
   )
 }
 
-// No gap stays wide for good. Once the level has been still for the ladder's longest stay plus
-// `calm` times `steps`, or if it has never changed, every gap is as it was declared.
+// No gap stays wide for good. Once the level has been still for the ladder's longest stay, entry
+// time or exit time, plus `calm` times `steps`, or if it has never changed, every gap is as
+// declared.
 pub proof fn calm_restores_every_gap(tracker: Tracker<Int>, i: Size, at: Moment) {
   spec widening = tracker.ladder.widening
 
   require i < tracker.ladder.rungs.size
   require if tracker.changed_at is some(changed) {
     (at - changed).micros()
-      >= tracker.ladder.longest_stay().micros() + widening.calm.micros() * widening.steps
+      >= tracker.ladder.longest_wait().micros() + widening.calm.micros() * widening.steps
   }
 
   spec rung = tracker.ladder.rungs[i]
@@ -124,16 +125,29 @@ pub proof fn calm_restores_every_gap(tracker: Tracker<Int>, i: Size, at: Moment)
     and gap.entry == rung.entry
 }
 
-// A gap's last crossing as a caller sees it, with the stay that the tracker then reported.
-data Crossing { at: Moment, stay: Duration }
+// A gap's last crossing as a caller sees it, and how long that stopped its clock for.
+data Crossing { at: Moment, stop: Duration }
 
-// Whether crossing the gap again at this time is quick, on a clock that stopped for the stay.
+// The stop is the longer of the stay that the tracker then reported and the time needed to go back.
+fn Crossing.of(tracker: Tracker<Int>, i: Size, at: Moment) -> Crossing {
+  require i < tracker.ladder.rungs.size
+
+  claim result.at == at
+  claim result.stop == max(tracker.stay_left(at), tracker.ladder.time_to_go_back(i, tracker.height))
+
+  rungs = tracker.ladder.rungs
+  var way_back = if tracker.height > i { rungs[i].exit_time } else { rungs[i].entry_time }
+  for j in i..tracker.height { way_back = max(way_back, rungs[j].exit_time) }
+  Crossing { at, stop: max(tracker.stay_left(at), way_back) }
+}
+
+// Whether crossing the gap again at this time is quick, on a clock that has stopped for that long.
 fn Crossing.is_reversed_quickly(self, at: Moment, widening: Widening) -> Bool {
-  at.micros() <= @at.micros() + @stay.micros() + widening.quick.micros()
+  at.micros() <= @at.micros() + @stop.micros() + widening.quick.micros()
 }
 
 spec fn Crossing.is_last_of(self, state: Bounce) -> Bool {
-  state.crossed_at == @at and state.stop == @stay
+  state.crossed_at == @at and state.stop == @stop
 }
 
 // Nor does a gap wait for other gaps, or for a stay that didn't stop its clock. Once that clock has
@@ -156,11 +170,11 @@ pub fn calm_restores_each_gap_by_its_own_clock(
 
     was_above = tracker.height > i
     _ = tracker.observe(at, reading) catch _ { continue }
-    if (tracker.height > i) != was_above { crossing = Crossing { at, stay: tracker.stay_left(at) } }
+    if (tracker.height > i) != was_above { crossing = Crossing.of(tracker, i, at) }
   }
 
   last = crossing else return true
-  (asked_at - last.at).micros() - last.stay.micros() < i128(widening.calm.micros()) * widening.steps
+  (asked_at - last.at).micros() - last.stop.micros() < i128(widening.calm.micros()) * widening.steps
     or tracker.gap(rung.level, asked_at) == Gap { exit: rung.exit, entry: rung.entry }
 }
 
@@ -197,7 +211,7 @@ pub fn only_bouncing_widens(
       quick_reversals += 1
     }
 
-    crossing = Crossing { at, stay: tracker.stay_left(at) }
+    crossing = Crossing.of(tracker, i, at)
   }
 
   rung = ladder.rungs[i]
@@ -235,7 +249,7 @@ pub fn bouncing_reaches_the_limits(
     if (tracker.height > i) == was_above { continue }
     is_quick = crossing is some(last) and last.is_reversed_quickly(at, widening)
     in_a_row = if is_quick { in_a_row + 1 } else { 0 }
-    crossing = Crossing { at, stay: tracker.stay_left(at) }
+    crossing = Crossing.of(tracker, i, at)
   }
 
   if in_a_row < i128(widening.reversals) * widening.steps { return true }
@@ -264,7 +278,7 @@ pub fn stays_never_prevent_widening(
       state = tracker.bounces[i]
       state.crossed_at == at
         and tracker.changed_at == at
-        and state.stop == tracker.stay()
+        and state.stop >= tracker.stay()
         and (if done > 1 { state.earlier_calm == 0s })
         and (state.step == widening.steps
           or state.step * widening.reversals + state.reversals >= done - 1)

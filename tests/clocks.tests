@@ -1,6 +1,7 @@
-// Each gap judges `quick` and `calm` by a clock of its own, which stops for a stay.
+// Each gap judges `quick` and `calm` by a clock of its own, which stops for a stay or for the
+// time that it takes to go back.
 import hysteresis { Gap, Ladder, Rung, Tracker, Widening }
-import ./load { Load, bounce, busy, change_at, critical, gap_now, second }
+import ./load { Load, bounce, busy, change_at, critical, gap_now, levels_after, second, tracker_of }
 
 const elastic_busy = Rung { ..busy, max_entry: 78.0, min_exit: 52.0 }
 const elastic_critical = Rung { ..critical, max_entry: 94.0 }
@@ -122,4 +123,66 @@ test "a level that goes up a rung at a time and falls all the way needn't widen 
   var tracker = Tracker.new(Ladder.new(Load.normal, rungs, 10m))
   change_by(edit tracker, List.filled_by(60, i => (i * 600, [71.0, 95.0, 50.0][i % 3])))
   expect gap_now(tracker, :busy) == declared and gap_now(tracker, :critical) == declared_critical
+}
+
+// Passes in each reading at both of its seconds. Only the second of them changes the level.
+fn confirm_by(edit tracker: Tracker<Load>, runs: [(Int, Int, F64)]) {
+  for (first, last, reading) in runs {
+    expect tracker.observe(second(first), reading) is none
+    _ = change_at(edit tracker, last, reading)
+  }
+}
+
+test "waiting for confirmation isn't calm, and doesn't make a reversal slow" {
+  var tracker = tracker_of([Rung { ..elastic_busy, entry_time: 2m, exit_time: 2m }])
+  confirm_by(edit tracker, [(0, 120, 71.0), (130, 250, 59.0), (260, 380, 71.0), (390, 510, 59.0)])
+  expect tracker.gap(:busy, each(second(510), second(1229), second(1230) - 1us)) == one_step
+  expect tracker.gap(:busy, second(1230)) == declared
+}
+
+test "after a rise, a gap's clock stops for the longest exit time up to the new level" {
+  var tracker = eager_tracker([elastic_busy, Rung { ..critical, exit_time: 5m }])
+  expect change_at(edit tracker, 0, 95.0).to == :critical
+  confirm_by(edit tracker, [(10, 310, 20.0)])
+  expect tracker.level() == :normal
+  expect tracker.gap(:busy, second(each(310, 909))) == one_step
+  expect tracker.gap(:busy, second(910)) == declared
+}
+
+test "exit times below the gap or above the new level don't stop its clock" {
+  var upper = eager_tracker([Rung { ..elastic_busy, exit_time: 1h }, elastic_critical])
+  change_by(edit upper, [(0, 95.0), (61, 75.0)])
+  expect gap_now(upper, :critical) == declared_critical
+
+  var lower = eager_tracker([elastic_busy, Rung { ..critical, exit_time: 1h }])
+  change_by(edit lower, [(0, 75.0), (61, 20.0)])
+  expect gap_now(lower, :busy) == declared
+}
+
+test "after a fall, each gap's clock stops for its own entry time or the stay, whichever is longer" {
+  rungs = [Rung { ..elastic_busy, entry_time: 1m }, Rung { ..elastic_critical, entry_time: 5m }]
+  var tracker = Tracker.new(Ladder.new(Load.normal, rungs, 2m, Widening { reversals: 1 }))
+  confirm_by(edit tracker, [(0, 300, 95.0)])
+  change_by(edit tracker, [(300, 20.0)])
+  expect tracker.gap(:busy, second(1020) - 1us) == one_step
+  expect tracker.gap(:busy, second(1020)) == declared
+  expect tracker.gap(:critical, second(1200) - 1us) == Gap { exit: 80.0, entry: 91.0 }
+  expect tracker.gap(:critical, second(1200)) == declared_critical
+}
+
+test "each reading of a run meets the threshold as it was at its own time" {
+  var tracker = eager_tracker([Rung { ..elastic_busy, entry_time: 30s }])
+  confirm_by(edit tracker, [(0, 30, 71.0)])
+  change_by(edit tracker, [(40, 59.0)])
+  expect tracker.gap(:busy, second(669)) == one_step
+  expect levels_after(edit tracker, [(600, 71.0), (669, 71.0)]) == [:normal, :normal]
+  confirm_by(edit tracker, [(670, 700, 71.0)])
+}
+
+test "entry and exit times of any length let a gap reach its limits" {
+  time = each(1s, 1m + 1s, 10m, 24h, 24h * 365 * 1000)
+  var tracker = tracker_of([Rung { ..elastic_busy, entry_time: time, exit_time: time }])
+  wait = time.seconds()
+  confirm_by(edit tracker, List.filled_by(13, i => (i * wait, (i + 1) * wait, [78.0, 0.0][i % 2])))
+  expect gap_now(tracker, :busy) == widest
 }

@@ -94,6 +94,10 @@ fn Model.tick(edit self) {
 }
 
 fn Model.cross(edit self, i: Int) {
+  var stop = @stay_left
+  if i >= @level { stop = max(stop, @rungs[i].entry_time) }
+  for j in i..@level { stop = max(stop, @rungs[j].exit_time) }
+
   edit gap = @gaps[i]
   if gap.since_crossed is some(ticks) and ticks <= @quick {
     gap.calm_for = 0
@@ -103,7 +107,7 @@ fn Model.cross(edit self, i: Int) {
 
   gap.run = none
   gap.since_crossed = 0
-  gap.stopped_for = @stay_left
+  gap.stopped_for = stop
 }
 
 fn Model.observe(edit self, reading: Reading) -> Change<Int>? {
@@ -349,6 +353,8 @@ type RareCase =
   | fell_short_of_a_confirmed_exit
   | urgent_after_waiting
   | ended_by_silence
+  | stopped_for_an_entry_time
+  | stopped_for_a_higher_exit_time
 
 fn Model.note_rare_cases(self, change: Change<Int>, reading: Reading, edit seen: Set<RareCase>) {
   if change.reason is :urgent(cut) and cut < 1s { seen.add(:cut_under_a_second) }
@@ -380,6 +386,15 @@ fn Model.note_waiting_runs(self, after: Model, change: Change<Int>, edit seen: S
   for i, gap in @gaps {
     is_waiting = (gap.run else 0) < @time_to_cross(i)
     if change.from <= i < change.to and is_waiting { seen.add(:rose_past_a_waiting_entry) }
+    stop = after.gaps[i].stopped_for
+    if change.to <= i < change.from and stop > after.stay_left {
+      seen.add(:stopped_for_an_entry_time)
+    }
+
+    if change.from <= i < change.to and stop > max(after.stay_left, @rungs[i].exit_time) {
+      seen.add(:stopped_for_a_higher_exit_time)
+    }
+
     if after.gaps[i].run is none { continue }
     if change.reason is :rose { seen.add(:rose_short_of_a_waiting_entry) }
     if change.reason is :fell and not is_waiting { seen.add(:fell_short_of_a_confirmed_exit) }

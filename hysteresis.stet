@@ -335,6 +335,7 @@ pub fn Tracker.observe(edit self, at: Moment, reading: F64) -> Change<Level>? fa
 
   wanted = @height_for(at, reading)
   @note_runs(at, wanted)
+  if wanted == @height { return none }
 
   stay_left = @stay_left(at)
   target = @confirmed_height(at, wanted, stay_left > 0s)

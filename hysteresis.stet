@@ -373,6 +373,9 @@ pub fn Tracker.observe(edit self, at: Moment, reading: F64) -> Change<Level>? fa
 // Returns the height that a reading calls for.
 fn Tracker.height_for(self, at: Moment, reading: F64) -> Size {
   claim result <= @ladder.rungs.size
+  claim every i in 0..@ladder.rungs.size {
+    ((@height > i) != (result > i)) == @is_across(i, at, reading)
+  }
 
   var height = @height
   while height < @ladder.rungs.size and reading >= @gap_at(height, at).entry { height += 1 }
@@ -384,8 +387,16 @@ fn Tracker.height_for(self, at: Moment, reading: F64) -> Size {
 // one on, and any other run ends.
 fn Tracker.note_runs(edit self, at: Moment, wanted: Size) {
   require wanted <= @ladder.rungs.size
+  proved require at >= (@latest else at)
 
-  for i in min(@height, wanted)..max(@height, wanted) { @run_starts[i] = @run_start(i, at) else at }
+  claim every i, began in @run_starts {
+    if (@height > i) != (wanted > i) { began == ((old self).run_start(i, at) else at) }
+  }
+
+  // The gaps between the level and `kept` have runs that carry on.
+  reached = if @is_silent(at) { @height } else { @called_for }
+  kept = reached.clamp(min(@height, wanted), max(@height, wanted))
+  for i in min(kept, wanted)..max(kept, wanted) { @run_starts[i] = at }
   @called_for = wanted
   @latest = at
 }

@@ -137,7 +137,12 @@ fn Crossing.of(tracker: Tracker<Int>, i: Size, at: Moment) -> Crossing {
 
   rungs = tracker.ladder.rungs
   var way_back = if tracker.height > i { rungs[i].exit_time } else { rungs[i].entry_time }
-  for j in i..tracker.height { way_back = max(way_back, rungs[j].exit_time) }
+  for j in i + 1..tracker.height {
+    invariant way_back == tracker.ladder.time_to_go_back(i, min(j, tracker.height))
+
+    way_back = max(way_back, rungs[j].exit_time)
+  }
+
   Crossing { at, stop: max(tracker.stay_left(at), way_back) }
 }
 

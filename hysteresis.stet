@@ -200,6 +200,11 @@ internal fn Tracker.run_start(self, i: Size, at: Moment) -> Moment? {
 
 // Whether the time since the last accepted reading exceeds the longest silence.
 fn Tracker.is_silent(self, at: Moment) -> Bool {
+  claim result
+    == (@ladder.longest_silence is some(longest)
+      and @latest is some(latest)
+      and at.micros() > latest.micros() + longest.micros())
+
   @ladder.longest_silence is some(longest) and @latest is some(latest) and at - latest > longest
 }
 

@@ -301,6 +301,140 @@ pub fn stays_never_prevent_widening(
       == Gap { exit: rung.min_exit else rung.exit, entry: rung.max_entry else rung.entry }
 }
 
+// Nor can an entry time or an exit time. A reading at the moment of a crossing starts the way back,
+// and the tracker says how long that will take. If the gap is crossed again by then, and that
+// happens `reversals` times `steps` times in a row, it's at its limits, whatever other readings
+// came between.
+pub fn times_never_prevent_widening(
+  edit tracker: Tracker<Int>,
+  i: Size,
+  readings: [(Moment, F64)],
+) -> Bool {
+  require i < tracker.ladder.rungs.size
+
+  claim result
+
+  rung = tracker.ladder.rungs[i]
+  widening = tracker.ladder.widening
+  var crossed_at: Moment? = none
+  var new_height = 0, wait = 0s, in_a_row = 0
+  for (at, reading) in readings {
+    invariant if crossed_at is some(last) {
+      state = tracker.bounces[i]
+      0 <= new_height <= tracker.ladder.rungs.size
+        and state.crossed_at == last
+        and state.stop >= wait
+        and state.stop >= tracker.ladder.time_to_go_back(i, new_height)
+    }
+
+    invariant if in_a_row > 0 {
+      state = tracker.bounces[i]
+      crossed_at is not none
+        and state.earlier_calm == 0s
+        and (state.step == widening.steps
+          or state.step * widening.reversals + state.reversals >= in_a_row)
+    }
+
+    was_above = tracker.height > i
+    _ = tracker.observe(at, reading) catch _ { continue }
+    if (tracker.height > i) != was_above {
+      in_a_row = if crossed_at is some(last) and at - last <= wait { in_a_row + 1 } else { 0 }
+      crossed_at = at
+      new_height = tracker.height
+      wait = tracker.stay_left(at)
+    } else if crossed_at == at and tracker.height == new_height {
+      wait = max(wait, left_on_the_way_back(tracker, i, at))
+    }
+  }
+
+  if in_a_row < i128(widening.reversals) * widening.steps { return true }
+  crossed_at is some(last)
+    and tracker.gap(rung.level, last)
+      == Gap { exit: rung.min_exit else rung.exit, entry: rung.max_entry else rung.entry }
+}
+
+// Returns the most that the tracker says is left of any run that's needed to cross a gap.
+fn left_on_the_way_back(tracker: Tracker<Int>, i: Size, at: Moment) -> Duration {
+  require i < tracker.ladder.rungs.size
+
+  claim result <= tracker.ladder.time_to_go_back(i, tracker.height)
+
+  var most = 0s
+  for j in i..max(i + 1, tracker.height) {
+    if tracker.run(tracker.ladder.rungs[j].level, at) is some(run) { most = max(most, run.left) }
+  }
+
+  most
+}
+
+// Stray readings don't move the level. It never rises to a level, or falls through its exit, before
+// the readings have stayed at or beyond that threshold for its whole time, with no silence that's
+// too long. This keeps its own account of the readings, which takes no notice of the level or of
+// runs.
+pub fn never_moves_early(ladder: Ladder<Int>, i: Size, readings: [(Moment, F64)]) -> Bool {
+  require i < ladder.rungs.size
+
+  claim result
+
+  rung = ladder.rungs[i]
+  var tracker = Tracker.new(ladder)
+  var latest: Moment? = none, high_since: Moment? = none, low_since: Moment? = none
+  for (at, reading) in readings {
+    invariant tracker.latest == latest and identical(tracker.ladder, ladder)
+    invariant if (tracker.height > i) != (tracker.called_for > i) {
+      (if tracker.height > i { low_since } else { high_since }) is some(since)
+        and since <= tracker.run_starts[i]
+    }
+
+    invariant if high_since is some(since) { latest is some(last) and since <= last }
+    invariant if low_since is some(since) { latest is some(last) and since <= last }
+
+    gap = tracker.gap(rung.level, at) else return false
+    height = tracker.height
+    _ = tracker.observe(at, reading) catch _ { continue }
+    if latest is some(last) and ladder.longest_silence is some(longest) and at - last > longest {
+      high_since = none
+      low_since = none
+    }
+
+    latest = at
+    high_since = if reading >= gap.entry { some(high_since else at) } else { none }
+    low_since = if reading <= gap.exit { some(low_since else at) } else { none }
+    if height <= i and tracker.height == i + 1 {
+      if not (high_since is some(since) and at - since >= rung.entry_time) { return false }
+    }
+
+    if tracker.height <= i < height {
+      if not (low_since is some(since) and at - since >= rung.exit_time) { return false }
+    }
+  }
+
+  true
+}
+
+// Without entry or exit times, no reading waits to be confirmed, whatever the runs and the longest
+// silence are, and only a stay stops a gap's clock.
+pub fn without_times_one_reading_decides(edit tracker: Tracker<Int>, at: Moment, reading: F64) {
+  spec before = old tracker
+
+  require tracker.ladder.rungs.all(rung => rung.entry_time == 0s and rung.exit_time == 0s)
+
+  claim if succeeds {
+    every i, rung in before.ladder.rungs {
+      is_free = before.stay_left(at) == 0s
+      before.gap(rung.level, at) is some(gap)
+        and (if reading >= gap.entry and (is_free or rung.is_urgent) { tracker.height > i })
+        and (if reading <= gap.exit and is_free { tracker.height <= i })
+    }
+  }
+
+  claim every i, state in tracker.bounces {
+    if (tracker.height > i) != (before.height > i) { state.stop == tracker.stay() }
+  }
+
+  _ = tracker.observe(at, reading)
+}
+
 // The package adds no flicker of its own. If the reading stays the same, the level never goes up
 // and then down, or down and then up, however the gaps widen and narrow in between.
 pub fn steady_reading_never_reverses(

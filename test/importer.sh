@@ -7,9 +7,10 @@ package=$PWD
 work=$(mktemp -d)
 trap 'rm -rf "$work"' EXIT
 
-# Prints README.md's first code block in this language.
+# Prints README.md's nth code block in this language.
 block() {
-  awk -v fence="\`\`\`$1" '$0 == fence { on = 1; next } on && $0 == "```" { exit } on' "$package/README.md"
+  awk -v fence="\`\`\`$1" -v n="$2" \
+    '$0 == fence && ++seen == n { on = 1; next } on && $0 == "```" { exit } on' "$package/README.md"
 }
 
 stet new "$work/user" tool empty > /dev/null
@@ -24,25 +25,30 @@ release_and_compare() {
   diff ../expected ../printed
 }
 
-block stet > src/main.stet
-block text > ../expected
-release_and_compare
+for n in 1 2; do
+  block stet $n > src/main.stet
+  block text $n > ../expected
+  release_and_compare
+done
 
-# The calls that the example leaves out, with levels that own memory, in a program that mustn't panic.
+# The calls that the examples leave out, with levels that own memory, in a program that mustn't panic.
 cat > src/main.stet <<'END'
 must not panic
 
 import local/hysteresis { Ladder, Rung, Tracker }
 
 fn main() {
-  wet = Rung<Text> { level: "wet", entry: 0.5, exit: 0.25, min_stay: 1s }
+  wet = Rung<Text> { level: "wet", entry: 0.5, exit: 0.25, min_stay: 1s, exit_time: 2s }
   var tracker = Tracker.new(Ladder<Text>.new("dry", [wet]))
   _ = tracker.observe(Moment.epoch(), 0.75)
   later = Moment.epoch() + 600ms
   if tracker.gap("wet", later) is some(gap) {
     Console.print("{tracker.level()} for {tracker.stay_left(later)}, and until {gap.exit}")
   }
+
+  _ = tracker.observe(later, 0.0)
+  if tracker.run("wet", later) is some(run) { Console.print("drying for {run.left}") }
 }
 END
-echo "wet for 400ms, and until 0.25" > ../expected
+printf 'wet for 400ms, and until 0.25\ndrying for 2s\n' > ../expected
 release_and_compare

@@ -1,7 +1,10 @@
 # Notes
 
 ## Open questions about the spec
-None.
+- Should a trip point override a widened entry? It's only checked against the declared entry, so widening
+  can take the entry past it. With a trip point of 92 and an entry widened to 94, a reading of 93 would
+  confirm the entry "by itself", but it's inside the gap, where SPEC.md says that it changes nothing.
+  For now rule 1 wins: the reading has to reach the widened entry too, and then it doesn't wait.
 
 ## Rules that must always hold
 1. A reading inside a gap never changes the level across that gap.
@@ -10,6 +13,7 @@ None.
 4. Every change starts where the previous one ended, and no change goes unreported.
 5. Once the stay is over, a reading that confirms an entry always takes the level at least that high,
    and one that confirms every exit on the way down to a level always takes it at least that low.
+   A reading that reaches both a level's trip point and its entry, as widened, confirms that entry by itself.
 6. A gap widens only after repeated quick reversals. Enough of them in a row always take it to its
    limits, and enough calm restores it as declared.
 7. A reading that's refused changes nothing.
@@ -20,9 +24,11 @@ None.
 10. On a ladder with no stays, entry times or exit times, the readings give the changes that `quick` and
     `calm` in real time would.
 11. The level never rises to a level, or falls through an exit, before the readings have stayed at or
-    beyond that threshold for its whole time.
+    beyond that threshold for its whole time. The one exception is a rise on a reading at or above that
+    level's own trip point.
 12. On a ladder without entry or exit times, no reading waits to be confirmed, and only a stay stops a
     gap's clock. So runs and the longest silence make no difference to when or where the level moves.
+13. A trip point makes no difference to a reading below it.
 
 ## Other rules
 - To cut a stay short, the level that's entered has to be urgent, and entered from below. Being at an
@@ -34,6 +40,8 @@ None.
   the caller has to start a new tracker, at the bottom level.
 - A reading that a stay held back counts toward its run, but isn't acted on later. After the stay, it
   takes another reading of that run to move the level.
+- Nor is a reading at a trip point remembered. If a stay held it back, a later one below the trip point
+  still waits for the entry time.
 - A refused reading neither ends a run nor breaks a silence.
 - Readings that share a time all count, in order. So one of them can end a run and the next begin another.
 - Asked about a time before the last accepted reading, `run` answers for the time of that reading.
@@ -44,6 +52,10 @@ None.
 - A jump during a stay stops at the highest urgent level whose entry is confirmed, and that level's stay
   begins.
 - A jump past a level doesn't serve that level's stay. Nor does a fall into a level wait for its entry time.
+- A trip point confirms only its own level's entry. The rise passes the levels below, whatever their
+  entry times and trip points are.
+- A trip point doesn't limit widening, or shorten the stop of a gap's clock. So tripping again within the
+  entry time after a fall is a quick reversal.
 - Going round three or more levels needn't widen a gap, since a change that doesn't cross a gap leaves
   its clock running. That includes a rise or a fall that unequal times split into several changes.
 - One change that passes several gaps counts as a crossing of each. An urgent change counts too.

@@ -22,6 +22,9 @@ pub data Rung<Level> {
   // below the exit before it's left.
   entry_time: Duration = 0s,
   exit_time: Duration = 0s,
+  // A reading at or above this doesn't wait for the entry time. Widening never moves it, but the
+  // reading has to reach the widened entry too.
+  trip_point: F64? = none,
 }
 
 // The readings above `exit` and below `entry`, which never move the level across it.
@@ -71,6 +74,7 @@ pub type LadderError =
   | limits_cross(Int)
   | negative_stay(Int)
   | negative_time(Int)
+  | trip_point_below_entry(Int)
   | negative_bottom_stay
   | bad_widening
   | bad_silence
@@ -87,6 +91,7 @@ pub LadderError is Shown {
       :limits_cross(i) => "the limits would let rung {i}'s thresholds cross those of a rung below"
       :negative_stay(i) => "rung {i} has a negative minimum stay"
       :negative_time(i) => "rung {i} has a negative entry time or exit time"
+      :trip_point_below_entry(i) => "rung {i} has a trip point below its entry"
       :negative_bottom_stay => "the bottom level has a negative minimum stay"
       :bad_widening => "widening needs reversals and steps above 0, and 0s <= quick < calm"
       :bad_silence => "the longest silence has to be above 0s"
@@ -208,6 +213,10 @@ fn Rung.check(self, position: Int) fails LadderError {
   if widest.entry < @entry or widest.exit > @exit { fail :limit_inside_gap(position) }
   if @min_stay < 0s { fail :negative_stay(position) }
   if @entry_time < 0s or @exit_time < 0s { fail :negative_time(position) }
+  if @trip_point is some(point) {
+    if not point.is_finite() { fail :not_finite(position) }
+    if point < @entry { fail :trip_point_below_entry(position) }
+  }
 }
 
 // Equal entries would leave no reading that rises to the lower level. Equal exits are useful, to
@@ -240,6 +249,7 @@ pub spec fn is_sound_rung<Level>(rung: Rung<Level>) -> Bool {
     and rung.min_stay >= 0s
     and rung.entry_time >= 0s
     and rung.exit_time >= 0s
+    and (if rung.trip_point is some(point) { point.is_finite() and point >= rung.entry })
 }
 
 pub spec fn is_sound_pair<Level>(lower: Rung<Level>, upper: Rung<Level>) -> Bool {
@@ -275,6 +285,9 @@ spec fn is_true_error<Level: Equal>(
     :negative_stay(i) => is_sound_below(bottom, rungs, i) and rungs[i].min_stay < 0s
     :negative_time(i) =>
       is_sound_below(bottom, rungs, i) and (rungs[i].entry_time < 0s or rungs[i].exit_time < 0s)
+    :trip_point_below_entry(i) => is_sound_below(bottom, rungs, i)
+      and rungs[i].trip_point is some(point)
+      and point < rungs[i].entry
     :out_of_order(i) => is_sound_below(bottom, rungs, i)
       and any j in 0..i { not is_in_order(rungs[j], rungs[i]) }
     :limits_cross(i) => is_sound_below(bottom, rungs, i)
@@ -292,6 +305,7 @@ spec fn is_finite_rung<Level>(rung: Rung<Level>) -> Bool {
     and rung.exit.is_finite()
     and (if rung.max_entry is some(limit) { limit.is_finite() })
     and (if rung.min_exit is some(limit) { limit.is_finite() })
+    and (if rung.trip_point is some(point) { point.is_finite() })
 }
 
 spec fn has_limit_inside<Level>(rung: Rung<Level>) -> Bool {

@@ -49,6 +49,26 @@ test "an entry time or an exit time can't be negative" {
   expect ladder_of([busy, Rung { ..critical, exit_time: -1us }]) fails :negative_time(1)
 }
 
+test "a trip point has to be finite" {
+  bad = each(0.0 / 0.0, F64.infinity(), -F64.infinity())
+  expect ladder_of([busy, Rung { ..critical, trip_point: bad }]) fails :not_finite(1)
+}
+
+test "a trip point can't be below its entry" {
+  low = Rung { ..critical, trip_point: each(89.0, F64(90.0).nextafter(0.0), 0.0) }
+  expect ladder_of([busy, low]) fails :trip_point_below_entry(1)
+}
+
+test "a trip point may be at its declared entry, however far that can widen" {
+  rung = Rung { ..critical, trip_point: 90.0, max_entry: each(none, some(94.0)) }
+  expect ladder_of([busy, rung]).rungs == [busy, rung]
+}
+
+test "trip points needn't be in order" {
+  rungs = [Rung { ..busy, trip_point: each(120.0, 130.0) }, Rung { ..critical, trip_point: 120.0 }]
+  expect ladder_of(rungs).rungs == rungs
+}
+
 test "limits have to be finite" {
   bad = each(0.0 / 0.0, F64.infinity(), -F64.infinity())
   expect ladder_of([Rung { ..busy, max_entry: bad }]) fails :not_finite(0)
@@ -117,6 +137,7 @@ test "each error's message names its rung and its fault" {
     (LadderError.limits_cross(2), "the limits would let rung 2's thresholds cross"),
     (LadderError.negative_stay(2), "rung 2 has a negative minimum stay"),
     (LadderError.negative_time(2), "rung 2 has a negative entry time or exit time"),
+    (LadderError.trip_point_below_entry(2), "rung 2 has a trip point below its entry"),
     (LadderError.bad_silence, "the longest silence has to be above 0s"),
     (LadderError.negative_bottom_stay, "the bottom level has a negative minimum stay"),
     (

@@ -477,6 +477,7 @@ pub fn plain_ladder(bottom: Int, level: Int, exit: F64, entry: F64) -> Ladder<In
       and result.rungs[0].min_exit is none
       and result.rungs[0].entry_time == 0s
       and result.rungs[0].exit_time == 0s
+      and result.rungs[0].trip_point is none
   }
 
   Ladder.new(bottom, [Rung { level, entry, exit }])

@@ -19,6 +19,7 @@ test "the defaults are the ones in the README's tables" {
     min_exit: none,
     entry_time: 0s,
     exit_time: 0s,
+    trip_point: none,
   }
 
   ladder = Ladder.new(Load.normal, [busy])

@@ -37,7 +37,7 @@ pub data Change<Level> {
 pub data Run {
   began: Moment,
   // What remains of the entry time if the level is below the gap, or of the exit time if it's
-  // above.
+  // above. It takes no account of trip points.
   left: Duration,
 }
 
@@ -218,11 +218,12 @@ internal spec fn Tracker.time_to_cross(self, i: Size) -> Duration {
   if @height > i { @ladder.rungs[i].exit_time } else { @ladder.rungs[i].entry_time }
 }
 
-// Whether a next reading would be across a gap, and come at least the declared time after the first
-// of its run.
+// Whether a next reading would be across a gap, and either come at least the declared time after
+// the first of its run, or reach the trip point from a lower level.
 spec fn Tracker.confirms(self, i: Size, at: Moment, reading: F64) -> Bool {
-  @is_across(i, at, reading)
-    and at.micros() >= (@run_start(i, at) else at).micros() + @time_to_cross(i).micros()
+  is_served = at.micros() >= (@run_start(i, at) else at).micros() + @time_to_cross(i).micros()
+  trips = @height <= i and @ladder.rungs[i].trip_point is some(point) and reading >= point
+  @is_across(i, at, reading) and (is_served or trips)
 }
 
 // Takes in a reading, and returns the change that it causes, if any. One change may pass several
@@ -343,7 +344,7 @@ pub fn Tracker.observe(edit self, at: Moment, reading: F64) -> Change<Level>? fa
   if wanted == @height { return none }
 
   stay_left = @stay_left(at)
-  target = @confirmed_height(at, wanted, stay_left > 0s)
+  target = @confirmed_height(at, reading, wanted, stay_left > 0s)
   if target == @height { return none }
 
   from = @level()
@@ -407,13 +408,16 @@ fn Tracker.note_runs(edit self, at: Moment, wanted: Size) {
 }
 
 // Returns how far toward `wanted` the level may go, once a reading's runs have been noted.
-fn Tracker.confirmed_height(self, at: Moment, wanted: Size, is_held: Bool) -> Size {
+fn Tracker.confirmed_height(self, at: Moment, reading: F64, wanted: Size, is_held: Bool) -> Size {
   require wanted <= @ladder.rungs.size
 
   claim result <= @ladder.rungs.size
 
+  // A level above `wanted` can't be tripped. If the reading reaches its trip point, it's still
+  // inside that level's widened gap.
   for i in reverse @height..wanted {
-    if @run_left(i, at) == 0s and (@ladder.rungs[i].is_urgent or not is_held) { return i + 1 }
+    is_confirmed = @run_left(i, at) == 0s or @ladder.rungs[i].is_tripped_by(reading)
+    if is_confirmed and (@ladder.rungs[i].is_urgent or not is_held) { return i + 1 }
   }
 
   if is_held { return @height }

@@ -38,6 +38,10 @@ pub fn Rung.widest(self) -> Gap {
   Gap { exit: @min_exit else @exit, entry: @max_entry else @entry }
 }
 
+internal fn Rung.is_tripped_by(self, reading: F64) -> Bool {
+  @trip_point is some(point) and reading >= point
+}
+
 // Returns the gap after `step` of the `steps` that lead to its limits.
 internal fn Rung.gap_after(self, step: Int, steps: Int) -> Gap {
   proved require is_sound_rung(self), 0 <= step <= steps

@@ -369,8 +369,8 @@ fn left_on_the_way_back(tracker: Tracker<Int>, i: Size, at: Moment) -> Duration 
 
 // Stray readings don't move the level. It never rises to a level, or falls through its exit, before
 // the readings have stayed at or beyond that threshold for its whole time, with no silence that's
-// too long. This keeps its own account of the readings, which takes no notice of the level or of
-// runs.
+// too long. Only a rise on a reading at or above that level's own trip point is let off. This keeps
+// its own account of the readings, which takes no notice of the level or of runs.
 pub fn never_moves_early(ladder: Ladder<Int>, i: Size, readings: [(Moment, F64)]) -> Bool {
   require i < ladder.rungs.size
 
@@ -400,7 +400,8 @@ pub fn never_moves_early(ladder: Ladder<Int>, i: Size, readings: [(Moment, F64)]
     latest = at
     high_since = if reading >= gap.entry { some(high_since else at) } else { none }
     low_since = if reading <= gap.exit { some(low_since else at) } else { none }
-    if height <= i and tracker.height == i + 1 {
+    trips = rung.trip_point is some(point) and reading >= point
+    if height <= i and tracker.height == i + 1 and not trips {
       if not (high_since is some(since) and at - since >= rung.entry_time) { return false }
     }
 

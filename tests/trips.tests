@@ -1,7 +1,122 @@
 // A reading at or above a level's trip point doesn't wait for its entry time.
-import hysteresis { Ladder, Rung, Tracker }
+import hysteresis { Change, Gap, Ladder, Run, Rung, Tracker, Widening }
 import random
-import ./load { Load, busy, critical, second }
+import ./load { Load, bounce, busy, change_at, critical, gap_now, levels_after, second, tracker_of }
+
+const waiting_busy = Rung { ..busy, entry_time: 60s }
+const staying_busy = Rung { ..busy, min_stay: 30s }
+const tripping_critical = Rung { ..critical, entry_time: 60s, trip_point: 120.0 }
+
+test "a reading at the trip point doesn't wait, and is reported like any other rise" {
+  var tracker = tracker_of([waiting_busy, tripping_critical])
+  below = each(119.0, F64(120.0).nextafter(0.0))
+  expect levels_after(edit tracker, [(0, 95.0), (5, below)]) == [:normal, :normal]
+  expect tracker.observe(second(10), 120.0) == Change<Load> {
+    from: :normal,
+    to: :critical,
+    at: second(10),
+    reading: 120.0,
+    threshold: 90.0,
+    reason: :rose,
+    run_began: second(0),
+  }
+}
+
+test "the first reading of a run can trip a level" {
+  var tracker = tracker_of([waiting_busy, tripping_critical])
+  change = change_at(edit tracker, 7, 150.0)
+  expect (change.to, change.run_began) == (:critical, second(7))
+}
+
+test "a trip point doesn't shorten a higher level's entry time" {
+  var tracker = tracker_of([Rung { ..busy, entry_time: 30s, trip_point: 100.0 }, tripping_critical])
+  change = change_at(edit tracker, 0, 105.0)
+  expect (change.to, change.threshold) == (:busy, 70.0)
+  expect tracker.run(:critical, second(0)) == Run { began: second(0), left: 60s }
+  expect change_at(edit tracker, 60, 105.0).to == :critical
+}
+
+test "tripping an urgent level cuts a stay short" {
+  var tracker = tracker_of([staying_busy, Rung { ..tripping_critical, is_urgent: true }])
+  expect change_at(edit tracker, 0, 75.0).to == :busy
+  change = change_at(edit tracker, 10, 125.0)
+  expect (change.to, change.reason, change.run_began) == (:critical, :urgent(20s), second(10))
+}
+
+test "a stay holds back a trip of a level that isn't urgent, and the trip isn't remembered" {
+  var tracker = tracker_of([staying_busy, tripping_critical])
+  expect levels_after(edit tracker, [(0, 75.0), (10, 125.0)]) == [:busy, :busy]
+  expect tracker.run(:critical, second(10)) == Run { began: second(10), left: 60s }
+  expect tracker.observe(second(30), 119.0) is none
+  (time, reading) = each((30, 120.0), (70, 95.0))
+  change = change_at(edit tracker, time, reading)
+  expect (change.to, change.reason, change.run_began) == (:critical, :rose, second(10))
+}
+
+test "a trip after a silence begins a run of its own" {
+  rungs = [waiting_busy, tripping_critical]
+  var tracker = Tracker.new(Ladder.new(Load.normal, rungs, longest_silence: 20s))
+  expect tracker.observe(second(0), 95.0) is none
+  change = change_at(edit tracker, 50, 130.0)
+  expect (change.from, change.to, change.run_began) == (:normal, :critical, second(50))
+}
+
+test "a level that was tripped is left as usual, and its next entry waits" {
+  var tracker = tracker_of([busy, Rung { ..tripping_critical, exit_time: 20s }])
+  expect levels_after(edit tracker, [(0, 130.0), (5, 75.0), (25, 75.0), (30, 95.0), (89, 95.0)])
+    == [:critical, :critical, :busy, :busy, :busy]
+  change = change_at(edit tracker, 90, 95.0)
+  expect (change.to, change.run_began) == (:critical, second(30))
+}
+
+test "a trip point at the entry leaves nothing to wait for" {
+  var tracker = tracker_of([busy, Rung { ..tripping_critical, trip_point: 90.0 }])
+  expect change_at(edit tracker, 0, 90.0).to == :critical
+}
+
+test "a trip passes a lower level whose own trip point is higher" {
+  var tracker = tracker_of([Rung { ..waiting_busy, trip_point: 130.0 }, tripping_critical])
+  expect change_at(edit tracker, 0, each(120.0, 130.0)).to == :critical
+}
+
+test "a refused reading trips nothing" {
+  var tracker = tracker_of([tripping_critical])
+  expect tracker.observe(second(5), 95.0) is none
+  expect tracker.observe(second(6), F64.infinity()) fails :not_finite
+  expect tracker.observe(second(4), 150.0) fails :earlier_than(_)
+  expect levels_after(edit tracker, [(7, 95.0)]) == [:normal]
+}
+
+// A trip and a fall at 0s have widened the entry to 94, which is past the trip point. The gap's
+// clock stops for the 60s of the entry time, so ten minutes of calm end at 660s.
+fn tracker_widened_past_its_trip_point() -> Tracker<Load> {
+  rung = Rung { ..tripping_critical, trip_point: 92.0, max_entry: 98.0 }
+  widening = Widening { reversals: 1, steps: 2 }
+  var tracker = Tracker.new(Ladder.new(Load.normal, [rung], widening: widening))
+  bounce(edit tracker, [0, 0], 92.0)
+  expect gap_now(tracker, :critical) == Gap { exit: 80.0, entry: 94.0 }
+  tracker
+}
+
+test "a reading inside a widened gap doesn't trip, and one at the widened entry does" {
+  var tracker = tracker_widened_past_its_trip_point()
+  expect tracker.observe(second(5), each(92.0, 93.0, F64(94.0).nextafter(0.0))) is none
+  expect tracker.run(:critical, second(5)) is none
+  change = change_at(edit tracker, 10, 94.0)
+  expect (change.to, change.threshold, change.run_began) == (:critical, 94.0, second(10))
+}
+
+test "a trip point works as declared once the gap has narrowed past it" {
+  var tracker = tracker_widened_past_its_trip_point()
+  expect levels_after(edit tracker, [(659, 92.0), (660, 92.0)]) == [:normal, :critical]
+}
+
+test "a trip counts toward widening like any other crossing" {
+  var tracker = tracker_widened_past_its_trip_point()
+  (time, entry) = each((1, 98.0), (120, 98.0), (121, 94.0))
+  expect change_at(edit tracker, time, 150.0).to == :critical
+  expect gap_now(tracker, :critical) == Gap { exit: 80.0, entry }
+}
 
 // The totals were recorded from a version that had no trip points.
 test "with times but no trip points, a long noisy series gives the recorded changes" {

@@ -37,6 +37,11 @@ data PlainRung {
   is_urgent: Bool,
   entry_time: Int = 0,
   exit_time: Int = 0,
+  trip_point: Int? = none,
+}
+
+fn Reading.trips(self, rung: PlainRung) -> Bool {
+  rung.trip_point is some(point) and @reaches(point)
 }
 
 data PlainGap {
@@ -121,7 +126,8 @@ fn Model.observe(edit self, reading: Reading) -> Change<Int>? {
   var to = 0
   for i, rung in @rungs {
     is_held = @stay_left > 0
-    is_confirmed = @gaps[i].run is some(ticks) and ticks >= @time_to_cross(i)
+    wait = if i >= from and reading.trips(rung) { 0 } else { @time_to_cross(i) }
+    is_confirmed = @gaps[i].run is some(ticks) and ticks >= wait
     keeps = i < from and (is_held or not is_confirmed)
     enters = i >= from and is_confirmed and (rung.is_urgent or not is_held)
     if keeps or enters { to = i + 1 }
@@ -166,6 +172,7 @@ fn Model.tracker(self) -> Tracker<Int> {
       is_urgent: plain.is_urgent,
       entry_time: @scale.tick * plain.entry_time,
       exit_time: @scale.tick * plain.exit_time,
+      trip_point: plain.trip_point.map(units => @scale.value(units)),
       max_entry: if plain.up > 0 { @scale.value(plain.entry + plain.up * @steps) } else { none },
       min_exit: if plain.down > 0 { @scale.value(plain.exit - plain.down * @steps) } else { none },
     }
@@ -248,6 +255,15 @@ fn random_model(edit rng: random.Rng, scale: Scale) -> Model {
     }
   }
 
+  // Half have no trip points. One may lie where its entry can widen to, or above the next level's.
+  if rng.below(2) == 0 {
+    for edit rung in rungs {
+      if rng.below(4) > 0 {
+        rung.trip_point = rung.entry + rng.below(one_of(edit rng, [4, 40]))
+      }
+    }
+  }
+
   quick = rng.below(10)
   Model {
     scale,
@@ -262,11 +278,12 @@ fn random_model(edit rng: random.Rng, scale: Scale) -> Model {
   }
 }
 
-// Half of the readings are at a threshold as it stands, or at one of the two closest F64s.
+// At least half of the readings are at a threshold as it stands or a trip point, or at one of the
+// two closest F64s.
 fn Model.random_reading(self, edit rng: random.Rng) -> Reading {
   i = rng.below(@rungs.size)
   anywhere = rng.between(@rungs[0].exit - 15, @rungs[@rungs.size - 1].entry + 15)
-  units = one_of(edit rng, [anywhere, anywhere, @entry(i), @exit(i)])
+  units = one_of(edit rng, [anywhere, @rungs[i].trip_point else anywhere, @entry(i), @exit(i)])
   nudge = one_of(edit rng, [-1, 0, 0, 1])
   exact = @scale.value(units)
   value = if nudge == 0 { exact } else { exact.nextafter(F64(nudge) * F64.infinity()) }
@@ -329,6 +346,7 @@ fn compare(seed: u32) -> Set<RareCase> {
     change = model.observe(reading)
     expect tracker.observe(at, reading.value) == change
     expect tracker.level() == model.level
+    before.note_trips(model, reading, edit seen)
     if change is some(made) {
       model.note_rare_cases(made, reading, edit seen)
       before.note_stopped_clocks(made, edit seen)
@@ -355,6 +373,11 @@ type RareCase =
   | ended_by_silence
   | stopped_for_an_entry_time
   | stopped_for_a_higher_exit_time
+  | tripped_partway_through_a_run
+  | trip_cut_a_stay
+  | trip_held_by_a_stay
+  | trip_inside_a_widened_gap
+  | tripped_past_a_higher_trip_point
 
 fn Model.note_rare_cases(self, change: Change<Int>, reading: Reading, edit seen: Set<RareCase>) {
   if change.reason is :urgent(cut) and cut < 1s { seen.add(:cut_under_a_second) }
@@ -398,6 +421,23 @@ fn Model.note_waiting_runs(self, after: Model, change: Change<Int>, edit seen: S
     if after.gaps[i].run is none { continue }
     if change.reason is :rose { seen.add(:rose_short_of_a_waiting_entry) }
     if change.reason is :fell and not is_waiting { seen.add(:fell_short_of_a_confirmed_exit) }
+  }
+}
+
+// Looks at each waiting entry whose trip point a reading reached, and at what came of it in
+// `after`.
+fn Model.note_trips(self, after: Model, reading: Reading, edit seen: Set<RareCase>) {
+  for i in @level..@rungs.size {
+    served = @gaps[i].run else 0
+    if not reading.trips(@rungs[i]) or served >= @rungs[i].entry_time { continue }
+    if not reading.reaches(@entry(i)) { seen.add(:trip_inside_a_widened_gap) }
+    if after.gaps[i].run is not none { seen.add(:trip_held_by_a_stay) }
+    if after.level != i + 1 { continue }
+    if served > 0 { seen.add(:tripped_partway_through_a_run) }
+    if @stay_left > 0 { seen.add(:trip_cut_a_stay) }
+    if @rungs[@level..i].any(rung => rung.trip_point is not none and not reading.trips(rung)) {
+      seen.add(:tripped_past_a_higher_trip_point)
+    }
   }
 }
 

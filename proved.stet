@@ -436,6 +436,45 @@ pub fn without_times_one_reading_decides(edit tracker: Tracker<Int>, at: Moment,
   _ = tracker.observe(at, reading)
 }
 
+// An extreme reading is never left waiting for an entry time. If it reaches a level's trip point
+// and its entry as widened, only a stay can hold it back.
+pub fn a_trip_never_waits(edit tracker: Tracker<Int>, at: Moment, reading: F64) {
+  spec before = old tracker
+
+  claim if succeeds {
+    every i, rung in before.ladder.rungs {
+      trips = rung.trip_point is some(point) and reading >= point
+      is_free = before.stay_left(at) == 0s or rung.is_urgent
+      before.gap(rung.level, at) is some(gap)
+        and (if trips and is_free and reading >= gap.entry { tracker.height > i })
+    }
+  }
+
+  _ = tracker.observe(at, reading)
+}
+
+// A reading that reaches no trip point goes by the runs alone, whatever came before it, and so does
+// every reading on a ladder without them. The level rises to the highest one that the stay allows,
+// of those whose entry it reaches with no time left, and to no other.
+pub fn without_a_trip_the_runs_decide(edit tracker: Tracker<Int>, at: Moment, reading: F64) {
+  spec before = old tracker
+
+  require tracker.ladder.rungs.all(rung => reading < (rung.trip_point else F64.infinity()))
+
+  claim if succeeds {
+    every i in before.height..before.ladder.rungs.size {
+      rung = before.ladder.rungs[i]
+      is_due = before.gap(rung.level, at) is some(gap)
+        and reading >= gap.entry
+        and (before.run(rung.level, at)?.left else rung.entry_time) == 0s
+        and (before.stay_left(at) == 0s or rung.is_urgent)
+      if is_due { tracker.height > i } else { tracker.height != i + 1 }
+    }
+  }
+
+  _ = tracker.observe(at, reading)
+}
+
 // The package adds no flicker of its own. If the reading stays the same, the level never goes up
 // and then down, or down and then up, however the gaps widen and narrow in between.
 pub fn steady_reading_never_reverses(

@@ -399,10 +399,14 @@ fn Tracker.note_runs(edit self, at: Moment, wanted: Size) {
     if (@height > i) != (wanted > i) { began == ((old self).run_start(i, at) else at) }
   }
 
-  // The gaps between the level and `kept` have runs that carry on.
-  reached = if @is_silent(at) { @height } else { @called_for }
-  kept = reached.clamp(min(@height, wanted), max(@height, wanted))
-  for i in min(kept, wanted)..max(kept, wanted) { @run_starts[i] = at }
+  // Most readings lie beyond no gap, and have no runs to note.
+  if wanted != @height {
+    // The gaps between the level and `kept` have runs that carry on.
+    reached = if @is_silent(at) { @height } else { @called_for }
+    kept = reached.clamp(min(@height, wanted), max(@height, wanted))
+    for i in min(kept, wanted)..max(kept, wanted) { @run_starts[i] = at }
+  }
+
   @called_for = wanted
   @latest = at
 }

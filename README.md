@@ -2,8 +2,9 @@
 Turns noisy readings into your own ordered levels, such as normal, busy and critical, without
 flicker. Each level is entered at one threshold and left at a lower one, and lasts for a minimum
 stay. A threshold can also ask that the readings stay beyond it for a time, so that one stray sample
-moves nothing. If the level keeps bouncing anyway, the gap between the two thresholds widens, and it
-narrows again after calm. The package reads no clock and does no input or output.
+moves nothing, and a trip point lets an extreme reading skip that wait. If the level keeps bouncing
+anyway, the gap between the two thresholds widens, and it narrows again after calm. The package reads
+no clock and does no input or output.
 
 Add it to a project with `stet add PATH/TO/THIS/FOLDER local/hysteresis`, and then:
 
@@ -47,6 +48,7 @@ battery, negate the readings and the thresholds.
 | `entry` | A reading at or above this enters the level | |
 | `exit` | A reading at or below this leaves it | |
 | `entry_time`, `exit_time` | How long readings have to stay at or beyond that threshold first | `0s` |
+| `trip_point` | A reading at or above this doesn't wait for the entry time | none |
 | `min_stay` | How long the level lasts at least | `0s` |
 | `is_urgent` | Whether rising to it may cut a lower level's stay short | `false` |
 | `max_entry`, `min_exit` | How far widening may move each threshold. **Without a limit, it doesn't move** | none |
@@ -72,7 +74,8 @@ begins. So marking a level urgent can delay a higher one, unless that one is mar
 Each exit has to be below its entry. Going up the ladder, entries have to rise and exits mustn't
 fall. Gaps may overlap, but the limits mustn't let one threshold pass another, or two entries meet.
 Otherwise `Ladder.new` fails with a `LadderError` that names the rung, counting from 0. It also
-refuses a negative stay or time, and a longest silence that isn't above zero.
+refuses a negative stay or time, a trip point that isn't finite or is below its declared entry, and a
+longest silence that isn't above zero.
 It compares every pair of rungs, which takes a few milliseconds for 1,000 of them, and five or six
 seconds for 40,000. A reading takes constant time, plus a little for each gap that it lies beyond.
 
@@ -106,7 +109,8 @@ fn main() {
 A gap's *run* is an unbroken series of readings across it from the level: at or above its entry if the
 level is below, and at or below its exit if the level is above. Each reading meets the threshold as
 widened at its own time. A reading *confirms* its run if it comes at least the entry or exit time after
-the run's first, so a time of zero confirms the first.
+the run's first, so a time of zero confirms the first. A reading in a run toward an entry also confirms
+it by reaching that level's [trip point](#skipping-the-entry-time).
 
 - Any other accepted reading ends the run, even one inside the gap. So does a change that crosses the
   gap, or going longer than `longest_silence` without an accepted reading.
@@ -122,6 +126,41 @@ nothing came between them.
 
 A gap's clock stops for the declared time, but not for the wait until a run's first reading or the one
 that confirms it. So for widening to work, make `quick` at least twice the time between readings.
+
+## Skipping the entry time
+This ladder is critical after a minute at 90, or straight away at 120:
+
+```stet
+import local/hysteresis { Ladder, Rung, Tracker }
+
+type Heat = normal | critical
+
+fn main() {
+  ladder = Ladder<Heat>.new(:normal, [
+    Rung { level: :critical, entry: 90.0, exit: 80.0, entry_time: 1m, trip_point: 120.0 },
+  ])
+
+  var tracker = Tracker.new(ladder)
+  for (second, reading) in [(0, 90.0), (5, 100.0), (10, 110.0), (15, 120.0)] {
+    if tracker.observe(Moment.from_seconds(second), reading) is some(change) {
+      since = change.run_began.seconds()
+      Console.print("{second}s: {change.to} at {reading}, {change.threshold} or more since {since}s")
+    }
+  }
+}
+```
+```text
+15s: critical at 120, 90 or more since 0s
+```
+- The level moves as it does for any confirmed entry, so a stay still holds it back unless it's urgent.
+  The change is reported like any other rise, with the entry as its threshold.
+- A trip applies to that reading alone. A later one below the trip point waits for the entry time,
+  counted from the start of its run. What `run` says is left takes no account of trip points.
+- Different levels' trip points needn't be in order, and they have no effect on leaving a level.
+
+**Widening can take an entry past its trip point.** A reading between the two is then inside the gap,
+and changes nothing. It takes one at the widened entry to trip the level. For a trip point that always
+holds, keep `max_entry` at or below it.
 
 ## Following readings
 | Call | What it does |
@@ -153,7 +192,12 @@ For any ladder and any readings, where a gap is what `gap` returns at the time o
 
 **Runs**
 - The level never rises to a level, or falls through an exit, before the readings have stayed at or
-  beyond that threshold for its whole time, with no silence longer than the longest.
+  beyond that threshold for its whole time, with no silence longer than the longest. The one exception
+  is a rise on a reading at or above that level's own trip point.
+- A reading that reaches both a level's trip point and its entry, as widened, takes the level at least
+  that high at once, if the stay is over or that level is urgent.
+- A reading that reaches no trip point is confirmed by its runs alone, whatever came before it. So is
+  every reading on a ladder without trip points.
 - Runs begin, carry on and end as described above. `run` and `run_began` give their true start, and
   what's left is exact to the microsecond.
 - On a ladder without entry or exit times, no reading waits to be confirmed, and only a stay stops a
@@ -178,9 +222,9 @@ For any ladder and any readings, where a gap is what `gap` returns at the time o
 - Only a reading that isn't finite or is out of order is refused, with the error given above, and it
   changes nothing. `observe` always ends, and never panics.
 - `Ladder.new` accepts a ladder exactly when its levels are distinct, its thresholds and limits are
-  finite and in order, no stay or time is negative, `quick` is at least 0 and shorter than `calm`, and
-  `reversals`, `steps` and any longest silence are above 0. An error names a fault that's really there,
-  and if it names a rung, the lowest bad one.
+  finite and in order, each trip point is finite and at or above its entry, no stay or time is negative,
+  `quick` is at least 0 and shorter than `calm`, and `reversals`, `steps` and any longest silence are
+  above 0. An error names a fault that's really there, and if it names a rung, the lowest bad one.
 - The defaults are the ones given above.
 
 The claims are on the functions themselves, in proved.stet for series of readings, and in
@@ -191,8 +235,9 @@ doesn't run out. The code only copies levels and compares them for equality.
 - Other types of level: cases and Text.
 - That steps are equal beyond the range above, at scales from 1e-200 to 1e200.
 - That `:limits_cross` is no stricter than it has to be, by trying every pair of small rungs.
-- That a ladder without entry or exit times gives the changes that it did before those were added, and
-  if it has no stays either, the ones that real time would. Each is checked on one recorded series.
+- That a ladder without trip points gives the changes that it did before those were added, that the
+  same goes for entry and exit times, and that if it has no stays either, it gives the ones that real
+  time would. Each is checked on one recorded series.
 - The errors' messages.
 - That a program which adds the package can be released, even under `must not panic`, and that the
   examples above print what's shown (test/importer.sh).
@@ -203,4 +248,4 @@ by hand.
 tests/model.tests also compares the whole package with a plain version. It runs on ticks from a
 microsecond to an hour, on fractional thresholds and the closest numbers on either side of them, with
 refused readings mixed in, with gaps that are apart, touch, overlap or share an exit, with changes
-that come while a gap's clock is stopped, and with entry times, exit times and silences.
+that come while a gap's clock is stopped, and with entry times, exit times, silences and trip points.

@@ -25,7 +25,7 @@ release_and_compare() {
   diff ../expected ../printed
 }
 
-for n in 1 2; do
+for n in 1 2 3; do
   block stet $n > src/main.stet
   block text $n > ../expected
   release_and_compare

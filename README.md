@@ -188,16 +188,18 @@ For any ladder and any readings, where a gap is what `gap` returns at the time o
   entry never waits.
 - Every change is reported with its true reason, and starts where the previous one ended.
 - From the start of a stay, `stay_left` and the time in `:urgent` are exact to the microsecond.
-- A steady reading never makes the level reverse.
+- While the reading stays the same, the level never goes both up and down. It can still move one way,
+  as when a gap narrows past the reading.
 
 **Runs**
 - The level never rises to a level, or falls through an exit, before the readings have stayed at or
   beyond that threshold for its whole time, with no silence longer than the longest. The one exception
-  is a rise on a reading at or above that level's own trip point.
+  is a rise on a reading at or above that level's own trip point. Passing a level on the way up, or
+  falling into it, doesn't wait for its entry time.
 - A reading that reaches both a level's trip point and its entry, as widened, takes the level at least
   that high at once, if the stay is over or that level is urgent.
-- A reading that reaches no trip point is confirmed by its runs alone, whatever came before it. So is
-  every reading on a ladder without trip points.
+- A reading that reaches no trip point waits for the entry time as usual, even if an earlier one did
+  reach a trip point.
 - Runs begin, carry on and end as described above. `run` and `run_began` give their true start, and
   what's left is exact to the microsecond.
 - On a ladder without entry or exit times, no reading waits to be confirmed, and only a stay stops a
@@ -210,8 +212,9 @@ For any ladder and any readings, where a gap is what `gap` returns at the time o
 - A gap is as declared until it has itself seen `reversals` quick reversals. After `reversals` times
   `steps` of them in a row, it's at its limits.
 - A level that keeps reversing across a gap as soon as its stays, entry times and exit times allow
-  takes that gap to its limits, however long those are. Each change has to cross that gap, so going
-  round three levels needn't widen it.
+  takes that gap to its limits, however long those are. That leaves out any wait for a reading, so if
+  `quick` is less than twice the time between readings, the gap may never widen. Each change also has to
+  cross that gap, so going round three levels needn't widen it.
 - Waiting never widens a gap. It's as declared once its clock has run for `calm` times `steps` since
   it was last crossed. So every gap is, once the level has been still for the ladder's longest stay,
   entry time or exit time, plus `calm` times `steps`.

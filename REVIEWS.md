@@ -43,3 +43,47 @@ Each of these was seen, and follows the written rules. Busy has entry 70 and exi
 8. **So can going round three levels.** Busy has the same limits, a stay of 2m and an exit time of 10s.
    Readings come every 5s, and are 59 except for a 91 every 140s. After 244 changes in 14,000s, busy's gap
    is as declared, though one step would take its exit below 59.
+
+## 2027-01-06, at 9d45551 (second look)
+**No bug found.**
+
+### What was tried
+This looked where the review above didn't, through a program that adds the package.
+- 1.5 million readings on 3,000 random ladders, against the same with days for microseconds, a start
+  before 1970, and values 1,024 times as large. All 187,037 changes matched.
+- README.md's advice. With `max_entry` at or below the trip point, no urgent trip was missed. With `quick`
+  at exactly twice the time between readings, 20,941 of 21,086 bouncing gaps reached their limits. The
+  rest had changes that didn't cross the gap, as in case 8. Negated readings and live timestamps work.
+- Eight tasks feeding one tracker, 100,000 trackers in a Map, a restart, and a batch that's passed twice.
+- Empty, accented, megabyte and NaN levels, -0, and the largest Int for `steps` and `reversals`. A
+  reading that changes nothing costs more only with the gaps that it lies beyond: 5us for 1,000.
+- All of that built as JavaScript too, which gave the same answers.
+- Editing a tracker's fields from outside, which doesn't compile. The demo runs, and both `stet release` of
+  the package and `stet prove deps` in an importer pass.
+
+### For the owner to decide
+These follow the written rules too, and use the same busy and critical. The worst come first.
+
+9. **A lower level's stay can hold off an urgent alarm, by keeping its gap wide.** Critical is the only
+   rung, is urgent and has a `max_entry` of 98. The bottom stay is 8h. The readings are 91, 0, 91 and 0
+   from 0s to 3s, and then 91 each second. The entry has widened to 92 and the stay stops its clock, so
+   the next alarm comes at 29,403s. Without the stay, it comes at 603s. A stay on busy does the same.
+10. **A restart drops an alarm and its stay.** Critical stays 10m, and 95 at 0s enters it. After a restart,
+    85 at 10s reports normal to busy, though it's inside critical's gap, and no change ever leaves critical.
+    A tracker can't be saved as JSON or bytes, or started at a level, so the caller would have to replay
+    the readings. README.md doesn't mention restarts.
+11. **An entry time of one second can cost a whole stay.** Busy stays 10m, and the reading is a steady
+    150. Critical comes at 0s. Give it an entry time of 1s, and it comes at 600s. Unlike case 4, this needs
+    no trip point or urgent level. On the way down, an exit time of 1s on busy delays normal by 600s.
+12. **Short dips can prevent an alarm for good.** Critical is urgent, with an entry time of 60s. A day of 110
+    each second, with one 89.9 a minute, never enters it. Likewise, with an exit time of 60s, a day of 0
+    with one 80.1 a minute never leaves it.
+13. **A sensor that overflows to infinity never trips.** Critical has an entry time of 60s and a trip point
+    of 120, and the longest silence is 20s. An hour that alternates 30s of 110 with 30s of infinity gives
+    1,800 refusals and no alarm. With no longest silence, two 95s a minute apart do enter critical,
+    though all 59 readings between them were refused.
+14. **Lone spikes count as bouncing.** Busy has limits of 78 and 52. The reading is 0, except for one second
+    of 80 every 9m. Each spike's end is a quick reversal, so within two hours the gap is at its limits.
+    While such spikes go on, it stays there, and 77 between them never enters busy.
+15. **A generous limit makes a huge step.** With a `max_entry` of 1000 on busy, meant as "no limit", three
+    quick reversals take its entry from 70 to 302.5.

@@ -87,6 +87,21 @@ test "a refused reading trips nothing" {
   expect levels_after(edit tracker, [(7, 95.0)]) == [:normal]
 }
 
+const alarm = Rung { ..critical, is_urgent: true, entry_time: 60s, trip_point: 100.0 }
+
+test "a ladder whose entry could widen past its trip point is refused" {
+  expect tracker_of([busy, Rung { ..alarm, max_entry: 130.0 }]) fails error
+    and "{error}" == "rung 1 has a trip point below its entry limit, max_entry"
+}
+
+test "a trip point at the entry limit holds when the gap is at its widest" {
+  var tracker = tracker_of([busy, Rung { ..alarm, max_entry: 100.0 }])
+  bounce(edit tracker, List.filled_by(14, time => time), high: 150.0)
+  change = change_at(edit tracker, 14, each(105.0, 100.0))
+  expect (change.from, change.to, change.reason, change.threshold)
+    == (:normal, :critical, :rose, 100.0)
+}
+
 // A trip and a fall at 0s have widened the entry to 94, which is past the trip point. The gap's
 // clock stops for the 60s of the entry time, so ten minutes of calm end at 660s.
 fn tracker_widened_past_its_trip_point() -> Tracker<Load> {

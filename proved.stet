@@ -436,8 +436,8 @@ pub fn without_times_one_reading_decides(edit tracker: Tracker<Int>, at: Moment,
   _ = tracker.observe(at, reading)
 }
 
-// An extreme reading is never left waiting for an entry time. If it reaches a level's trip point
-// and its entry as widened, only a stay can hold it back.
+// An extreme reading is never left waiting for an entry time. If it reaches a level's trip point,
+// only a stay can hold it back, however the gaps have widened.
 pub fn a_trip_never_waits(edit tracker: Tracker<Int>, at: Moment, reading: F64) {
   spec before = old tracker
 
@@ -445,8 +445,7 @@ pub fn a_trip_never_waits(edit tracker: Tracker<Int>, at: Moment, reading: F64) 
     every i, rung in before.ladder.rungs {
       trips = rung.trip_point is some(point) and reading >= point
       is_free = before.stay_left(at) == 0s or rung.is_urgent
-      before.gap(rung.level, at) is some(gap)
-        and (if trips and is_free and reading >= gap.entry { tracker.height > i })
+      if trips and is_free { tracker.height > i }
     }
   }
 

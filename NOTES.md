@@ -1,10 +1,7 @@
 # Notes
 
 ## Open questions about the spec
-- Should a trip point override a widened entry? It's only checked against the declared entry, so widening
-  can take the entry past it. With a trip point of 92 and an entry widened to 94, a reading of 93 would
-  confirm the entry "by itself", but it's inside the gap, where SPEC.md says that it changes nothing.
-  For now rule 1 wins: the reading has to reach the widened entry too, and then it doesn't wait.
+None.
 
 ## Rules that must always hold
 1. A reading inside a gap never changes the level across that gap.
@@ -13,7 +10,8 @@
 4. Every change starts where the previous one ended, and no change goes unreported.
 5. Once the stay is over, a reading that confirms an entry always takes the level at least that high,
    and one that confirms every exit on the way down to a level always takes it at least that low.
-   A reading that reaches both a level's trip point and its entry, as widened, confirms that entry by itself.
+   An accepted reading at or above a level's trip point takes the level at least that high at once, however
+   the gaps have widened, if the stay is over or that level is urgent.
 6. A gap widens only after repeated quick reversals. Enough of them in a row always take it to its
    limits, and enough calm restores it as declared.
 7. A reading that's refused changes nothing.
@@ -54,8 +52,8 @@
 - A jump past a level doesn't serve that level's stay. Nor does a fall into a level wait for its entry time.
 - A trip point confirms only its own level's entry. The rise passes the levels below, whatever their
   entry times and trip points are.
-- A trip point doesn't limit widening, or shorten the stop of a gap's clock. So tripping again within the
-  entry time after a fall is a quick reversal.
+- A trip point doesn't shorten the stop of a gap's clock. So tripping again within the entry time after a
+  fall is a quick reversal.
 - Going round three or more levels needn't widen a gap, since a change that doesn't cross a gap leaves
   its clock running. That includes a rise or a fall that unequal times split into several changes.
 - One change that passes several gaps counts as a crossing of each. An urgent change counts too.

@@ -74,8 +74,8 @@ begins. So marking a level urgent can delay a higher one, unless that one is mar
 Each exit has to be below its entry. Going up the ladder, entries have to rise and exits mustn't
 fall. Gaps may overlap, but the limits mustn't let one threshold pass another, or two entries meet.
 Otherwise `Ladder.new` fails with a `LadderError` that names the rung, counting from 0. It also
-refuses a negative stay or time, a trip point that isn't finite or is below its declared entry, and a
-longest silence that isn't above zero.
+refuses a negative stay or time, a trip point that isn't finite or is below its entry or its `max_entry`,
+and a longest silence that isn't above zero.
 It compares every pair of rungs, which takes a few milliseconds for 1,000 of them, and five or six
 seconds for 40,000. A reading takes constant time, plus a little for each gap that it lies beyond.
 
@@ -157,10 +157,8 @@ fn main() {
 - A trip applies to that reading alone. A later one below the trip point waits for the entry time,
   counted from the start of its run. What `run` says is left takes no account of trip points.
 - Different levels' trip points needn't be in order, and they have no effect on leaving a level.
-
-**Widening can take an entry past its trip point.** A reading between the two is then inside the gap,
-and changes nothing. It takes one at the widened entry to trip the level. For a trip point that always
-holds, keep `max_entry` at or below it.
+- Widening never switches a trip point off, because a rung whose trip point is below its `max_entry` is
+  refused. The two may be equal.
 
 ## Following readings
 | Call | What it does |
@@ -196,8 +194,8 @@ For any ladder and any readings, where a gap is what `gap` returns at the time o
   beyond that threshold for its whole time, with no silence longer than the longest. The one exception
   is a rise on a reading at or above that level's own trip point. Passing a level on the way up, or
   falling into it, doesn't wait for its entry time.
-- A reading that reaches both a level's trip point and its entry, as widened, takes the level at least
-  that high at once, if the stay is over or that level is urgent.
+- An accepted reading at or above a level's trip point takes the level at least that high at once,
+  however the gaps have widened, if the stay is over or that level is urgent.
 - A reading that reaches no trip point waits for the entry time as usual, even if an earlier one did
   reach a trip point.
 - Runs begin, carry on and end as described above. `run` and `run_began` give their true start, and
@@ -225,9 +223,10 @@ For any ladder and any readings, where a gap is what `gap` returns at the time o
 - Only a reading that isn't finite or is out of order is refused, with the error given above, and it
   changes nothing. `observe` always ends, and never panics.
 - `Ladder.new` accepts a ladder exactly when its levels are distinct, its thresholds and limits are
-  finite and in order, each trip point is finite and at or above its entry, no stay or time is negative,
-  `quick` is at least 0 and shorter than `calm`, and `reversals`, `steps` and any longest silence are
-  above 0. An error names a fault that's really there, and if it names a rung, the lowest bad one.
+  finite and in order, each trip point is finite and at or above its entry and any `max_entry`, no stay
+  or time is negative, `quick` is at least 0 and shorter than `calm`, and `reversals`, `steps` and any
+  longest silence are above 0. An error names a fault that's really there, and if it names a rung, the
+  lowest bad one.
 - The defaults are the ones given above.
 
 The claims are on the functions themselves, in proved.stet for series of readings, and in

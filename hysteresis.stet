@@ -417,8 +417,7 @@ fn Tracker.confirmed_height(self, at: Moment, reading: F64, wanted: Size, is_hel
 
   claim result <= @ladder.rungs.size
 
-  // A level above `wanted` can't be tripped. If the reading reaches its trip point, it's still
-  // inside that level's widened gap.
+  // A level above `wanted` can't be tripped, since no entry widens past its trip point.
   for i in reverse @height..wanted {
     is_confirmed = @run_left(i, at) == 0s or @ladder.rungs[i].is_tripped_by(reading)
     if is_confirmed and (@ladder.rungs[i].is_urgent or not is_held) { return i + 1 }

@@ -22,8 +22,8 @@ pub data Rung<Level> {
   // below the exit before it's left.
   entry_time: Duration = 0s,
   exit_time: Duration = 0s,
-  // A reading at or above this doesn't wait for the entry time. Widening never moves it, but the
-  // reading has to reach the widened entry too.
+  // A reading at or above this doesn't wait for the entry time. Widening never moves it, so it
+  // can't be below `max_entry`, or the gap could grow to cover it.
   trip_point: F64? = none,
 }
 
@@ -79,6 +79,7 @@ pub type LadderError =
   | negative_stay(Int)
   | negative_time(Int)
   | trip_point_below_entry(Int)
+  | trip_point_below_limit(Int)
   | negative_bottom_stay
   | bad_widening
   | bad_silence
@@ -96,6 +97,7 @@ pub LadderError is Shown {
       :negative_stay(i) => "rung {i} has a negative minimum stay"
       :negative_time(i) => "rung {i} has a negative entry time or exit time"
       :trip_point_below_entry(i) => "rung {i} has a trip point below its entry"
+      :trip_point_below_limit(i) => "rung {i} has a trip point below its entry limit, max_entry"
       :negative_bottom_stay => "the bottom level has a negative minimum stay"
       :bad_widening => "widening needs reversals and steps above 0, and 0s <= quick < calm"
       :bad_silence => "the longest silence has to be above 0s"
@@ -219,6 +221,7 @@ fn Rung.check(self, position: Int) fails LadderError {
   if @entry_time < 0s or @exit_time < 0s { fail :negative_time(position) }
   if @trip_point is some(point) {
     if not point.is_finite() { fail :not_finite(position) }
+    if @max_entry is some(limit) and point < limit { fail :trip_point_below_limit(position) }
     if point < @entry { fail :trip_point_below_entry(position) }
   }
 }
@@ -253,7 +256,7 @@ pub spec fn is_sound_rung<Level>(rung: Rung<Level>) -> Bool {
     and rung.min_stay >= 0s
     and rung.entry_time >= 0s
     and rung.exit_time >= 0s
-    and (if rung.trip_point is some(point) { point.is_finite() and point >= rung.entry })
+    and (if rung.trip_point is some(point) { point.is_finite() and point >= highest })
 }
 
 pub spec fn is_sound_pair<Level>(lower: Rung<Level>, upper: Rung<Level>) -> Bool {
@@ -292,6 +295,10 @@ spec fn is_true_error<Level: Equal>(
     :trip_point_below_entry(i) => is_sound_below(bottom, rungs, i)
       and rungs[i].trip_point is some(point)
       and point < rungs[i].entry
+    :trip_point_below_limit(i) => is_sound_below(bottom, rungs, i)
+      and rungs[i].trip_point is some(point)
+      and rungs[i].max_entry is some(limit)
+      and point < limit
     :out_of_order(i) => is_sound_below(bottom, rungs, i)
       and any j in 0..i { not is_in_order(rungs[j], rungs[i]) }
     :limits_cross(i) => is_sound_below(bottom, rungs, i)

@@ -59,8 +59,14 @@ test "a trip point can't be below its entry" {
   expect ladder_of([busy, low]) fails :trip_point_below_entry(1)
 }
 
-test "a trip point may be at its declared entry, however far that can widen" {
-  rung = Rung { ..critical, trip_point: 90.0, max_entry: each(none, some(94.0)) }
+test "nor below its entry limit" {
+  low = Rung { ..critical, max_entry: 94.0, trip_point: each(F64(94.0).nextafter(0.0), 90.0, 89.0) }
+  expect ladder_of([busy, low]) fails :trip_point_below_limit(1)
+}
+
+test "a trip point may be at its entry limit, or at an entry that has none" {
+  (trip_point, max_entry) = each((94.0, some(94.0)), (90.0, some(90.0)), (90.0, none))
+  rung = Rung { ..critical, trip_point, max_entry }
   expect ladder_of([busy, rung]).rungs == [busy, rung]
 }
 

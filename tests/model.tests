@@ -255,11 +255,11 @@ fn random_model(edit rng: random.Rng, scale: Scale) -> Model {
     }
   }
 
-  // Half have no trip points. One may lie where its entry can widen to, or above the next level's.
+  // Half have no trip points. One may lie at its entry limit, or above the next level's.
   if rng.below(2) == 0 {
     for edit rung in rungs {
       if rng.below(4) > 0 {
-        rung.trip_point = rung.entry + rng.below(one_of(edit rng, [4, 40]))
+        rung.trip_point = rung.entry + rung.up * steps + rng.below(one_of(edit rng, [4, 40]))
       }
     }
   }
@@ -376,7 +376,7 @@ type RareCase =
   | tripped_partway_through_a_run
   | trip_cut_a_stay
   | trip_held_by_a_stay
-  | trip_inside_a_widened_gap
+  | tripped_at_a_widened_entry
   | tripped_past_a_higher_trip_point
 
 fn Model.note_rare_cases(self, change: Change<Int>, reading: Reading, edit seen: Set<RareCase>) {
@@ -430,9 +430,12 @@ fn Model.note_trips(self, after: Model, reading: Reading, edit seen: Set<RareCas
   for i in @level..@rungs.size {
     served = @gaps[i].run else 0
     if not reading.trips(@rungs[i]) or served >= @rungs[i].entry_time { continue }
-    if not reading.reaches(@entry(i)) { seen.add(:trip_inside_a_widened_gap) }
     if after.gaps[i].run is not none { seen.add(:trip_held_by_a_stay) }
     if after.level != i + 1 { continue }
+    if @entry(i) > @rungs[i].entry and @rungs[i].trip_point == @entry(i) {
+      seen.add(:tripped_at_a_widened_entry)
+    }
+
     if served > 0 { seen.add(:tripped_partway_through_a_run) }
     if @stay_left > 0 { seen.add(:trip_cut_a_stay) }
     if @rungs[@level..i].any(rung => rung.trip_point is not none and not reading.trips(rung)) {

@@ -102,32 +102,28 @@ test "a trip point at the entry limit holds when the gap is at its widest" {
     == (:normal, :critical, :rose, 100.0)
 }
 
-// A trip and a fall at 0s have widened the entry to 94, which is past the trip point. The gap's
-// clock stops for the 60s of the entry time, so ten minutes of calm end at 660s.
-fn tracker_widened_past_its_trip_point() -> Tracker<Load> {
-  rung = Rung { ..tripping_critical, trip_point: 92.0, max_entry: 98.0 }
+// A trip and a fall at 0s have widened the entry to 94, which is halfway to the trip point. The
+// gap's clock stops for the 60s of the entry time.
+fn half_widened_tracker() -> Tracker<Load> {
+  rung = Rung { ..tripping_critical, trip_point: 98.0, max_entry: 98.0 }
   widening = Widening { reversals: 1, steps: 2 }
   var tracker = Tracker.new(Ladder.new(Load.normal, [rung], widening: widening))
-  bounce(edit tracker, [0, 0], 92.0)
+  bounce(edit tracker, [0, 0], 98.0)
   expect gap_now(tracker, :critical) == Gap { exit: 80.0, entry: 94.0 }
   tracker
 }
 
-test "a reading inside a widened gap doesn't trip, and one at the widened entry does" {
-  var tracker = tracker_widened_past_its_trip_point()
+test "widening doesn't move a trip point, and a trip is reported with the widened entry" {
+  var tracker = half_widened_tracker()
   expect tracker.observe(second(5), each(92.0, 93.0, F64(94.0).nextafter(0.0))) is none
   expect tracker.run(:critical, second(5)) is none
-  change = change_at(edit tracker, 10, 94.0)
+  expect tracker.observe(second(10), each(94.0, F64(98.0).nextafter(0.0))) is none
+  change = change_at(edit tracker, 15, 98.0)
   expect (change.to, change.threshold, change.run_began) == (:critical, 94.0, second(10))
 }
 
-test "a trip point works as declared once the gap has narrowed past it" {
-  var tracker = tracker_widened_past_its_trip_point()
-  expect levels_after(edit tracker, [(659, 92.0), (660, 92.0)]) == [:normal, :critical]
-}
-
 test "a trip counts toward widening like any other crossing" {
-  var tracker = tracker_widened_past_its_trip_point()
+  var tracker = half_widened_tracker()
   (time, entry) = each((1, 98.0), (120, 98.0), (121, 94.0))
   expect change_at(edit tracker, time, 150.0).to == :critical
   expect gap_now(tracker, :critical) == Gap { exit: 80.0, entry }

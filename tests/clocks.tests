@@ -74,6 +74,35 @@ test "a reversal during the stop is quick, and the rest of that stop is dropped"
   expect tracker.gap(:critical, second(900)) == declared_critical
 }
 
+test "a lower level's stay doesn't keep an urgent level's gap wide" {
+  rungs = [Rung { ..busy, min_stay: 1h }, Rung { ..urgent_critical, max_entry: 98.0 }]
+  var tracker = tracker_of(rungs)
+  change_by(edit tracker, [(0, 91.0), (1, 75.0), (2, 91.0), (3, 75.0)])
+  for time in 4..603 { expect tracker.observe(second(time), 91.0) is none }
+  change = change_at(edit tracker, 603, 91.0)
+  expect (change.from, change.to, change.reason, change.threshold)
+    == (:busy, :critical, :urgent(50m), 90.0)
+}
+
+test "nor does it make a return to the urgent level quick" {
+  (time, entry) = each((160, 91.0), (161, 90.0), (300, 90.0))
+  var tracker = eager_tracker([Rung { ..busy, min_stay: 5m }, urgent_critical])
+  expect levels_after(edit tracker, [(0, 95.0), (100, 75.0), (time, 95.0)])
+    == [:critical, :busy, :critical]
+  expect gap_now(tracker, :critical) == Gap { exit: 80.0, entry }
+}
+
+test "a fall stops an urgent level's clock for its entry time, and the other gaps' for the stay" {
+  rungs = [elastic_busy, Rung { ..urgent_critical, entry_time: 20s }]
+  var tracker = Tracker.new(Ladder.new(Load.normal, rungs, 1h, Widening { reversals: 1 }))
+  expect levels_after(edit tracker, [(0, 95.0), (20, 95.0), (30, 50.0)])
+    == [:busy, :critical, :normal]
+  expect tracker.gap(:critical, second(649)) == Gap { exit: 80.0, entry: 91.0 }
+  expect tracker.gap(:critical, second(650)) == declared_critical
+  expect tracker.gap(:busy, second(4229)) == one_step
+  expect tracker.gap(:busy, second(4230)) == declared
+}
+
 test "a change that doesn't cross a gap doesn't stop its clock" {
   var tracker = eager_tracker([elastic_busy, Rung { ..elastic_critical, min_stay: 1h }])
   change_by(edit tracker, [(0, 71.0), (10, 59.0), (20, 73.0)])

@@ -183,6 +183,38 @@ pub fn calm_restores_each_gap_by_its_own_clock(
     or tracker.gap(rung.level, asked_at) == Gap { exit: rung.exit, entry: rung.entry }
 }
 
+// No lower level's stay holds off an urgent alarm by keeping its gap wide. Once the level has
+// fallen out of an urgent one, that gap is as declared within its entry time plus `calm` times
+// `steps`, whatever the stays are and however the level moves below it.
+pub fn no_stay_keeps_an_urgent_gap_wide(
+  edit tracker: Tracker<Int>,
+  i: Size,
+  readings: [(Moment, F64)],
+  asked_at: Moment,
+) -> Bool {
+  require i < tracker.ladder.rungs.size, tracker.ladder.rungs[i].is_urgent
+
+  claim result
+
+  rung = tracker.ladder.rungs[i]
+  widening = tracker.ladder.widening
+  var fell_at: Moment? = none
+  for (at, reading) in readings {
+    invariant if fell_at is some(fall) {
+      tracker.bounces[i].crossed_at == fall and tracker.bounces[i].stop <= rung.entry_time
+    }
+
+    was_above = tracker.height > i
+    _ = tracker.observe(at, reading) catch _ { continue }
+    if tracker.height > i { fell_at = none } else if was_above { fell_at = at }
+  }
+
+  fall = fell_at else return true
+  (asked_at - fall).micros() - rung.entry_time.micros()
+      < i128(widening.calm.micros()) * widening.steps
+    or tracker.gap(rung.level, asked_at) == Gap { exit: rung.exit, entry: rung.entry }
+}
+
 // A level that doesn't bounce isn't made harder to reach or leave. Until a gap itself has seen
 // enough quick reversals it's as declared, at any time and whatever happens to the other gaps.
 pub fn only_bouncing_widens(

@@ -27,6 +27,7 @@ None.
 12. On a ladder without entry or exit times, no reading waits to be confirmed, and only a stay stops a
     gap's clock. So runs and the longest silence make no difference to when or where the level moves.
 13. A trip point makes no difference to a reading below it.
+14. Once the level has fallen out of an urgent one, no lower level's stay keeps that gap wide.
 
 ## Other rules
 - To cut a stay short, the level that's entered has to be urgent, and entered from below. Being at an

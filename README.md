@@ -64,6 +64,9 @@ Time for which the level has to wait doesn't show that the readings have settled
 measures `quick` and `calm` on a clock of its own. When a change crosses the gap, that clock stops for
 the longer of the new level's minimum stay and the time needed to go back. After a fall, that's the
 gap's own entry time. After a rise, it's the longest exit time from the gap's level up to the new one.
+An urgent level doesn't wait for a lower level's stay, so a fall across its own gap stops that clock
+only for its entry time.
+
 If the gap is crossed again during the stop, that reversal is quick, and a new stop replaces what was
 left. A change that doesn't cross the gap leaves its clock alone, even if it cuts a stay short. Stays,
 runs, silences and the times in a change are in real time.
@@ -216,6 +219,8 @@ For any ladder and any readings, where a gap is what `gap` returns at the time o
 - Waiting never widens a gap. It's as declared once its clock has run for `calm` times `steps` since
   it was last crossed. So every gap is, once the level has been still for the ladder's longest stay,
   entry time or exit time, plus `calm` times `steps`.
+- Once the level has fallen out of an urgent one, and until it returns, no stay keeps that gap wide.
+  It's as declared within its entry time plus `calm` times `steps`, however long the stays are.
 - Each step is within 1e-8 of where equal steps would put it, if the thresholds and limits are
   between minus and plus a million and there are at most 1,000 steps.
 

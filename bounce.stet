@@ -3,7 +3,8 @@
 // When gaps widen and narrow. Each gap keeps its own count, and measures `quick` and `calm` on its
 // own clock. A crossing stops that clock for the minimum stay of the level that it led to, or for
 // the time that it takes to confirm the way back if that's longer. Time for which the level has to
-// wait doesn't show that the readings have settled.
+// wait doesn't show that the readings have settled. An urgent level waits for no lower level's
+// stay, so a fall stops its gap's clock only for its entry time.
 pub data Widening {
   // A reversal is quick if it crosses a gap no later than this after the last crossing.
   quick: Duration = 1m,

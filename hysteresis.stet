@@ -121,7 +121,8 @@ internal spec fn Tracker.stay(self) -> Duration {
 
 // How long a crossing that led to the current level stops a gap's clock for.
 internal spec fn Tracker.stop(self, i: Size) -> Duration {
-  max(@stay(), @ladder.time_to_go_back(i, @height))
+  way_back = @ladder.time_to_go_back(i, @height)
+  if @height <= i and @ladder.rungs[i].is_urgent { way_back } else { max(@stay(), way_back) }
 }
 
 // Returns how much of the level's minimum stay remains at a time. Only a reading changes the level,
@@ -327,7 +328,8 @@ pub fn Tracker.observe(edit self, at: Moment, reading: F64) -> Change<Level>? fa
   }
 
   // A change counts as one crossing of each gap that it passes, and stops that gap's clock for the
-  // longer of the new level's stay and the time needed to go back. Nothing else touches a gap.
+  // longer of the new level's stay and the time needed to go back. After a fall, the stay doesn't
+  // count for an urgent level's gap. Nothing else touches a gap.
   claim every i, state in @bounces {
     if (@height > i) != (before.height > i) {
       state.follows_crossing(before.bounces[i], at, @stop(i), @ladder.widening)
@@ -355,7 +357,8 @@ pub fn Tracker.observe(edit self, at: Moment, reading: F64) -> Change<Level>? fa
     // The prover can do without this, but slowly, and every importer's release proves it again.
     invariant @bounces.size == before.bounces.size and every j, state in @bounces {
       if i <= j < max(@height, target) {
-        stop = max(stay, @ladder.time_to_go_back(j, target))
+        held_for = if target <= j and @ladder.rungs[j].is_urgent { 0s } else { stay }
+        stop = max(held_for, @ladder.time_to_go_back(j, target))
         state.follows_crossing(before.bounces[j], at, stop, @ladder.widening)
       } else {
         state == before.bounces[j]
@@ -368,7 +371,10 @@ pub fn Tracker.observe(edit self, at: Moment, reading: F64) -> Change<Level>? fa
 
     longest_exit = max(longest_exit, @ladder.rungs[i].exit_time)
     way_back = if target > @height { longest_exit } else { @ladder.rungs[i].entry_time }
-    @bounces[i].cross(at, max(stay, way_back), @ladder.widening)
+
+    // A stay doesn't hold up a return to an urgent level, so it mustn't keep that gap wide.
+    held_for = if target < @height and @ladder.rungs[i].is_urgent { 0s } else { stay }
+    @bounces[i].cross(at, max(held_for, way_back), @ladder.widening)
   }
 
   @height = target

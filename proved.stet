@@ -128,12 +128,13 @@ pub proof fn calm_restores_every_gap(tracker: Tracker<Int>, i: Size, at: Moment)
 // A gap's last crossing as a caller sees it, and how long that stopped its clock for.
 data Crossing { at: Moment, stop: Duration }
 
-// The stop is the longer of the stay that the tracker then reported and the time needed to go back.
+// The stop is the longer of the stay that then holds the level back and the time needed to go back.
 fn Crossing.of(tracker: Tracker<Int>, i: Size, at: Moment) -> Crossing {
   require i < tracker.ladder.rungs.size
 
   claim result.at == at
-  claim result.stop == max(tracker.stay_left(at), tracker.ladder.time_to_go_back(i, tracker.height))
+  claim result.stop
+    == max(held_for(tracker, i, at), tracker.ladder.time_to_go_back(i, tracker.height))
 
   rungs = tracker.ladder.rungs
   var way_back = if tracker.height > i { rungs[i].exit_time } else { rungs[i].entry_time }
@@ -143,7 +144,15 @@ fn Crossing.of(tracker: Tracker<Int>, i: Size, at: Moment) -> Crossing {
     way_back = max(way_back, rungs[j].exit_time)
   }
 
-  Crossing { at, stop: max(tracker.stay_left(at), way_back) }
+  Crossing { at, stop: max(held_for(tracker, i, at), way_back) }
+}
+
+// Returns how long the stay keeps the level from crossing a gap. No stay keeps it from rising to an
+// urgent level.
+fn held_for(tracker: Tracker<Int>, i: Size, at: Moment) -> Duration {
+  require i < tracker.ladder.rungs.size
+
+  if tracker.height <= i and tracker.ladder.rungs[i].is_urgent { 0s } else { tracker.stay_left(at) }
 }
 
 // Whether crossing the gap again at this time is quick, on a clock that has stopped for that long.
@@ -315,13 +324,13 @@ pub fn stays_never_prevent_widening(
       state = tracker.bounces[i]
       state.crossed_at == at
         and tracker.changed_at == at
-        and state.stop >= tracker.stay()
+        and state.stop >= held_for(tracker, i, at)
         and (if done > 1 { state.earlier_calm == 0s })
         and (state.step == widening.steps
           or state.step * widening.reversals + state.reversals >= done - 1)
     }
 
-    at += tracker.stay_left(at)
+    at += held_for(tracker, i, at)
     was_above = tracker.height > i
     _ = tracker.observe(at, reading) catch _ { return true }
     if (tracker.height > i) == was_above { return true }
@@ -373,7 +382,7 @@ pub fn times_never_prevent_widening(
       in_a_row = if crossed_at is some(last) and at - last <= wait { in_a_row + 1 } else { 0 }
       crossed_at = at
       new_height = tracker.height
-      wait = tracker.stay_left(at)
+      wait = held_for(tracker, i, at)
     } else if crossed_at == at and tracker.height == new_height {
       wait = max(wait, left_on_the_way_back(tracker, i, at))
     }
@@ -462,7 +471,7 @@ pub fn without_times_one_reading_decides(edit tracker: Tracker<Int>, at: Moment,
   }
 
   claim every i, state in tracker.bounces {
-    if (tracker.height > i) != (before.height > i) { state.stop == tracker.stay() }
+    if (tracker.height > i) != (before.height > i) { state.stop == held_for(tracker, i, at) }
   }
 
   _ = tracker.observe(at, reading)

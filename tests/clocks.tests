@@ -63,7 +63,8 @@ test "quick falls add up between slow rises, though each stay is as long as `cal
 }
 
 test "a reversal during the stop is quick, and the rest of that stop is dropped" {
-  var tracker = eager_tracker([Rung { ..elastic_busy, min_stay: 5m }, urgent_critical])
+  tripping_critical = Rung { ..urgent_critical, entry_time: 5m, trip_point: 95.0 }
+  var tracker = eager_tracker([Rung { ..elastic_busy, min_stay: 5m }, tripping_critical])
   expect change_at(edit tracker, 0, 95.0).to == :critical
   expect change_at(edit tracker, 100, 75.0).to == :busy
   expect gap_now(tracker, :critical) == declared_critical

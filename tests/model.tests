@@ -102,6 +102,7 @@ fn Model.cross(edit self, i: Int) {
   var stop = @stay_left
   if i >= @level { stop = max(stop, @rungs[i].entry_time) }
   for j in i..@level { stop = max(stop, @rungs[j].exit_time) }
+  if i >= @level and @rungs[i].is_urgent { stop = @rungs[i].entry_time }
 
   edit gap = @gaps[i]
   if gap.since_crossed is some(ticks) and ticks <= @quick {
@@ -372,6 +373,7 @@ type RareCase =
   | urgent_after_waiting
   | ended_by_silence
   | stopped_for_an_entry_time
+  | stopped_for_less_than_the_stay
   | stopped_for_a_higher_exit_time
   | tripped_partway_through_a_run
   | trip_cut_a_stay
@@ -412,6 +414,10 @@ fn Model.note_waiting_runs(self, after: Model, change: Change<Int>, edit seen: S
     stop = after.gaps[i].stopped_for
     if change.to <= i < change.from and stop > after.stay_left {
       seen.add(:stopped_for_an_entry_time)
+    }
+
+    if change.to <= i < change.from and 0 < stop < after.stay_left {
+      seen.add(:stopped_for_less_than_the_stay)
     }
 
     if change.from <= i < change.to and stop > max(after.stay_left, @rungs[i].exit_time) {

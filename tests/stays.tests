@@ -85,11 +85,16 @@ test "a stay that runs past the end of time never ends" {
   expect tracker.observe(second(0) + Duration.from_ms(Int.max_value()), 5.0) is none
 }
 
-// The totals were recorded from a version that had no runs.
+// The first totals were recorded from a version that had no runs, and the second from the plain
+// version in model.tests.
 test "with stays but no entry or exit times, a long noisy series gives the recorded changes" {
+  (max_entry, totals) = each(
+    (90.0, (3_259, 1_256_982_950, 255_062.0, 13_194s)),
+    (94.0, (3_235, 1_247_727_605, 253_017.0, 12_149s)),
+  )
   rungs = [
     Rung { ..slow_busy, max_entry: 78.0, min_exit: 52.0 },
-    Rung { ..urgent_critical, max_entry: 94.0 },
+    Rung { ..urgent_critical, max_entry },
   ]
   var tracker = Tracker.new(Ladder.new(Load.normal, rungs, bottom_stay: 10s)), rng = random.new(1)
   var time = 0, changes = 0, times = 0, thresholds = 0.0, cuts = 0s
@@ -103,5 +108,5 @@ test "with stays but no entry or exit times, a long noisy series gives the recor
     }
   }
 
-  expect (changes, times, thresholds, cuts) == (3_234, 1_247_547_774, 252_961.0, 12_107s)
+  expect (changes, times, thresholds, cuts) == totals
 }

@@ -129,11 +129,16 @@ test "a trip counts toward widening like any other crossing" {
   expect gap_now(tracker, :critical) == Gap { exit: 80.0, entry }
 }
 
-// The totals were recorded from a version that had no trip points.
+// The first totals were recorded from a version that had no trip points, and the second from the
+// plain version in model.tests.
 test "with times but no trip points, a long noisy series gives the recorded changes" {
+  (max_entry, totals) = each(
+    (90.0, (1_582, 611_173_428, 119_706.0, 18_389s, 1_685s)),
+    (94.0, (1_578, 609_078_163, 119_429.0, 18_346s, 1_685s)),
+  )
   rungs = [
     Rung { ..busy, entry_time: 12s, exit_time: 5s, min_stay: 30s, max_entry: 78.0, min_exit: 52.0 },
-    Rung { ..critical, entry_time: 20s, is_urgent: true, max_entry: 94.0 },
+    Rung { ..critical, entry_time: 20s, is_urgent: true, max_entry },
   ]
   var tracker = Tracker.new(Ladder.new(Load.normal, rungs, bottom_stay: 10s, longest_silence: 1m))
   var rng = random.new(1)
@@ -150,6 +155,5 @@ test "with times but no trip points, a long noisy series gives the recorded chan
     }
   }
 
-  expect (changes, times, thresholds, waits, cuts)
-    == (1_578, 609_078_163, 119_434.0, 18_346s, 1_685s)
+  expect (changes, times, thresholds, waits, cuts) == totals
 }

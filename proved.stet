@@ -59,6 +59,15 @@ spec fn accounts_for(stay: Duration, first: Change<Int>, next: Change<Int>) -> B
   }
 }
 
+// A restart drops no alarm and no stay. Whatever a tracker has been through, the one that takes
+// over from it is at the same level, with as much of the stay left at any time.
+pub fn restart(before: Tracker<Int>) -> Tracker<Int> {
+  claim succeeds and result.level() == before.level()
+  claim succeeds and every at: Moment { result.stay_left(at) == before.stay_left(at) }
+
+  Tracker.new(before.ladder)
+}
+
 // Whatever a tracker has been through, a gap covers the declared one and is within its limits.
 pub proof fn gaps_keep_their_limits(tracker: Tracker<Int>, i: Size, at: Moment) {
   require i < tracker.ladder.rungs.size

@@ -28,6 +28,7 @@ None.
     gap's clock. So runs and the longest silence make no difference to when or where the level moves.
 13. A trip point makes no difference to a reading below it.
 14. Once the level has fallen out of an urgent one, no lower level's stay keeps that gap wide.
+15. Every rule holds whichever level a tracker starts at, and its first change starts from that level.
 
 ## Other rules
 - To cut a stay short, the level that's entered has to be urgent, and entered from below. Being at an
@@ -35,8 +36,8 @@ None.
 - A reading that equals a threshold is outside the gap, at both ends.
 - Gaps may overlap. Thresholds "cross" if widening takes any of them past any other.
 - `calm` has to be longer than `quick`, so that no wait is both bouncing and calm.
-- A tracker doesn't recover from a timestamp far in the future. It refuses every earlier reading, and
-  the caller has to start a new tracker, at the bottom level.
+- A tracker that's started with a time accepts a reading at that very time. Until its first reading,
+  `latest` is that time, and so is `changed_at` until its first change.
 - A reading that a stay held back counts toward its run, but isn't acted on later. After the stay, it
   takes another reading of that run to move the level.
 - Nor is a reading at a trip point remembered. If a stay held it back, a later one below the trip point

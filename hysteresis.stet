@@ -52,6 +52,12 @@ pub ReadingError is Shown {
   }
 }
 
+pub type StartError = | not_on_ladder
+
+pub StartError is Shown {
+  fn text(self) -> Text { "the level to start at isn't on the ladder" }
+}
+
 // Follows one series of readings up and down a ladder.
 //
 // A gap's run is an unbroken series of readings across that gap from the level. Thresholds keep
@@ -70,9 +76,10 @@ pub type Tracker<Level: Owned + Copy + Equal> {
   internal readonly called_for: Size = 0,
   // How many rungs above the bottom the level is. Gap i lies between heights i and i + 1.
   pub readonly height: Size = 0,
-  // The time of the last change. The level that a tracker starts at has no stay to serve.
+  // When the level was entered: the time of the last change, or else any that the tracker was
+  // started with. Without one, there's no stay to serve.
   pub readonly changed_at: Moment? = none,
-  // The time of the last reading that was accepted.
+  // The time of the last reading that was accepted, or else any that the tracker was started with.
   pub readonly latest: Moment? = none,
 }
   where height <= ladder.rungs.size
@@ -103,6 +110,43 @@ pub fn Tracker.new(take ladder: Ladder<Level>) -> Tracker<Level> {
   bounces = List.filled(ladder.rungs.size, Bounce {})
   run_starts = List.filled(ladder.rungs.size, Moment.epoch())
   Tracker { ladder, bounces, run_starts }
+}
+
+// Starts at any level of the ladder, as after a restart. If it's given the time when that level was
+// entered, the stay counts from then, and earlier readings are refused. Otherwise there's no stay
+// to serve.
+pub fn Tracker.starting_at(
+  take ladder: Ladder<Level>,
+  level: Level,
+  entered_at: Moment? = none,
+) -> Tracker<Level> fails StartError {
+  claim succeeds
+    == (level == old ladder.bottom or (old ladder.rungs).any(rung => rung.level == level))
+  claim if succeeds {
+    identical(result.ladder, old ladder) and result.level() == level
+  }
+
+  claim if succeeds {
+    result.changed_at == entered_at and result.latest == entered_at
+  }
+
+  // Starting isn't a crossing, so every gap is as declared. Nor does it begin a run.
+  claim if succeeds {
+    every state in result.bounces {
+      state == Bounce { crossed_at: none, stop: 0s, earlier_calm: 0s, reversals: 0, step: 0 }
+    }
+  }
+
+  claim if succeeds { result.called_for == result.height }
+
+  height = ladder.height_of(level) else fail :not_on_ladder
+  Tracker {
+    ..Tracker.new(ladder),
+    height,
+    called_for: height,
+    changed_at: entered_at,
+    latest: entered_at,
+  }
 }
 
 pub fn Tracker.level(self) -> Level {

@@ -169,6 +169,13 @@ internal fn Ladder.level_at(self, height: Size) -> read Level {
   if height == 0 { @bottom } else { @rungs[height - 1].level }
 }
 
+// Returns how many rungs above the bottom a level is, if it's on the ladder.
+internal fn Ladder.height_of(self, level: Level) -> Size? {
+  if level == @bottom { return 0 }
+  i = try @rungs.find_where(rung => rung.level == level)
+  i + 1
+}
+
 internal fn Ladder.min_stay_at(self, height: Size) -> Duration {
   require height <= @rungs.size
 

@@ -65,7 +65,7 @@ pub fn restart(before: Tracker<Int>) -> Tracker<Int> {
   claim succeeds and result.level() == before.level()
   claim succeeds and every at: Moment { result.stay_left(at) == before.stay_left(at) }
 
-  Tracker.new(before.ladder)
+  Tracker.starting_at(before.ladder, before.level(), before.changed_at)
 }
 
 // Whatever a tracker has been through, a gap covers the declared one and is within its limits.

@@ -9,13 +9,25 @@ pub fn follow(edit tracker: Tracker<Int>, readings: [(Moment, F64)]) -> List<Cha
   spec ladder = old tracker.ladder
 
   claim is_chain(start, result, tracker.level())
-  claim every i in 1..result.size { respects_stay(ladder, result[i - 1], result[i]) }
-  claim every i in 1..result.size { reports_cut(ladder, result[i - 1], result[i]) }
+  claim every i in 1..result.size {
+    respects_stay(ladder, result[i - 1].to, result[i - 1].at, result[i])
+  }
+
+  claim every i in 1..result.size {
+    reports_cut(ladder, result[i - 1].to, result[i - 1].at, result[i])
+  }
+
+  // The same goes for a stay that the tracker was started with.
+  claim if result.size > 0 and old tracker.changed_at is some(entered) {
+    respects_stay(ladder, start, entered, result[0])
+      and reports_cut(ladder, start, entered, result[0])
+  }
 
   var changes = List<Change<Int>>()
   for (at, reading) in readings {
     // The stay that the tracker is serving began with the last change that it reported.
     invariant if changes.size > 0 { tracker.changed_at == changes[changes.size - 1].at }
+    invariant if changes.size == 0 { tracker.changed_at == old tracker.changed_at }
 
     outcome = tracker.observe(at, reading) catch _ { continue }
     if outcome is some(change) { changes.push(change) }
@@ -32,31 +44,38 @@ spec fn is_chain(start: Int, changes: [Change<Int>], end: Int) -> Bool {
     and every i in 1..changes.size { changes[i].from == changes[i - 1].to }
 }
 
-// The level that `first` entered lasted its minimum stay, unless `next` went to an urgent one.
-spec fn respects_stay(ladder: Ladder<Int>, first: Change<Int>, next: Change<Int>) -> Bool {
-  lasted = next.at - first.at
+// The level lasted its minimum stay, unless `next` went to an urgent one.
+spec fn respects_stay(ladder: Ladder<Int>, level: Int, entered: Moment, next: Change<Int>) -> Bool {
+  lasted = next.at - entered
   (any rung in ladder.rungs { rung.level == next.to and rung.is_urgent })
-    or ((if first.to == ladder.bottom { lasted >= ladder.bottom_stay })
+    or ((if level == ladder.bottom { lasted >= ladder.bottom_stay })
       and every rung in ladder.rungs {
-        if rung.level == first.to { lasted >= rung.min_stay }
+        if rung.level == level { lasted >= rung.min_stay }
       })
 }
 
-// The reason for `next` is :urgent just when it cut short the stay that `first` began, and then it
+// The reason for `next` is :urgent just when it cut short the level's stay, and then it
 // gives exactly the time that was cut.
-spec fn reports_cut(ladder: Ladder<Int>, first: Change<Int>, next: Change<Int>) -> Bool {
-  (if first.to == ladder.bottom { accounts_for(ladder.bottom_stay, first, next) })
+spec fn reports_cut(ladder: Ladder<Int>, level: Int, entered: Moment, next: Change<Int>) -> Bool {
+  (if level == ladder.bottom { accounts_for(ladder.bottom_stay, entered, next) })
     and every rung in ladder.rungs {
-      if rung.level == first.to { accounts_for(rung.min_stay, first, next) }
+      if rung.level == level { accounts_for(rung.min_stay, entered, next) }
     }
 }
 
-spec fn accounts_for(stay: Duration, first: Change<Int>, next: Change<Int>) -> Bool {
-  lasted = next.at.micros() - first.at.micros()
+spec fn accounts_for(stay: Duration, entered: Moment, next: Change<Int>) -> Bool {
+  lasted = next.at.micros() - entered.micros()
   match next.reason {
     :urgent(cut) => lasted >= 0 and cut > 0s and lasted + cut.micros() == stay.micros()
     :rose | :fell => lasted >= stay.micros()
   }
+}
+
+// What's claimed below of a tracker that starts at any level holds for one from `Tracker.new` too.
+pub fn new_starts_at_the_bottom(ladder: Ladder<Int>) -> Tracker<Int> {
+  claim succeeds and identical(result, Tracker.new(ladder))
+
+  Tracker.starting_at(ladder, ladder.bottom)
 }
 
 // A restart drops no alarm and no stay. Whatever a tracker has been through, the one that takes
@@ -237,6 +256,8 @@ pub fn no_stay_keeps_an_urgent_gap_wide(
 // enough quick reversals it's as declared, at any time and whatever happens to the other gaps.
 pub fn only_bouncing_widens(
   ladder: Ladder<Int>,
+  start: Int,
+  entered_at: Moment?,
   i: Size,
   readings: [(Moment, F64)],
   asked_at: Moment,
@@ -245,7 +266,7 @@ pub fn only_bouncing_widens(
 
   claim result
 
-  var tracker = Tracker.new(ladder)
+  var tracker = Tracker.starting_at(ladder, start, entered_at) catch _ { return true }
   var crossing: Crossing? = none
   var quick_reversals = 0
   for (at, reading) in readings {
@@ -421,14 +442,20 @@ fn left_on_the_way_back(tracker: Tracker<Int>, i: Size, at: Moment) -> Duration 
 // the readings have stayed at or beyond that threshold for its whole time, with no silence that's
 // too long. Only a rise on a reading at or above that level's own trip point is let off. This keeps
 // its own account of the readings, which takes no notice of the level or of runs.
-pub fn never_moves_early(ladder: Ladder<Int>, i: Size, readings: [(Moment, F64)]) -> Bool {
+pub fn never_moves_early(
+  ladder: Ladder<Int>,
+  start: Int,
+  entered_at: Moment?,
+  i: Size,
+  readings: [(Moment, F64)],
+) -> Bool {
   require i < ladder.rungs.size
 
   claim result
 
   rung = ladder.rungs[i]
-  var tracker = Tracker.new(ladder)
-  var latest: Moment? = none, high_since: Moment? = none, low_since: Moment? = none
+  var tracker = Tracker.starting_at(ladder, start, entered_at) catch _ { return true }
+  var latest = entered_at, high_since: Moment? = none, low_since: Moment? = none
   for (at, reading) in readings {
     invariant tracker.latest == latest and identical(tracker.ladder, ladder)
     invariant if (tracker.height > i) != (tracker.called_for > i) {

@@ -162,6 +162,15 @@ fn Model.observe(edit self, reading: Reading) -> Change<Int>? {
   }
 }
 
+// Starts afresh at a level that was entered at this tick, if any.
+fn Model.start_at(edit self, level: Int, entered: Int?) {
+  stay = if level == 0 { @bottom_stay } else { @rungs[level - 1].stay }
+  @level = level
+  @stay_left = if entered is some(tick) { max(tick + stay - @now, 0) } else { 0 }
+  @latest = entered
+  @gaps = List.filled(@rungs.size, PlainGap {})
+}
+
 fn Model.tracker(self) -> Tracker<Int> {
   rungs = List.filled_by(@rungs.size, i => {
     plain = @rungs[i]
@@ -327,7 +336,16 @@ fn compare(seed: u32) -> Set<RareCase> {
   var model = random_model(edit rng, scale)
   var tracker = model.tracker()
   var seen = Set<RareCase>()
+  restarts = rng.below(2) == 0
   for _ in 0..300 {
+    if restarts and rng.below(30) == 0 {
+      entered = one_of(edit rng, [none, some(model.now), some(model.now - rng.below(10))])
+      model.start_at(rng.below(model.rungs.size + 1), entered)
+      tracker =
+        Tracker.starting_at(tracker.ladder, model.level, entered.map(tick => scale.time(tick)))
+      if model.stay_left > 0 { seen.add(:started_during_a_stay) }
+    }
+
     had_run = model.has_run()
     model.pause(edit rng)
     if had_run and not model.has_run() { seen.add(:ended_by_silence) }
@@ -361,6 +379,7 @@ fn compare(seed: u32) -> Set<RareCase> {
 type RareCase =
   | not_finite
   | too_early
+  | started_during_a_stay
   | cut_under_a_second
   | fell_at_shared_exit
   | moved_where_gaps_touch

@@ -167,6 +167,7 @@ fn main() {
 | Call | What it does |
 |-|-|
 | `Tracker.new(ladder)` | Starts at the bottom level, with no stay to serve |
+| `Tracker.starting_at(ladder, level, entered_at = none)` | Starts at any level, as [after a restart](#restarting). It fails with the `StartError` `:not_on_ladder` if the ladder has no such level |
 | `observe(at, reading)` | Returns a `Change { from, to, at, reading, threshold, reason, run_began }`, or none. The reason is `:rose`, `:fell` or `:urgent(time_cut)`. One change may pass several levels. `run_began` is when the run began for the threshold that it names |
 | `level()` | Returns the current level |
 | `stay_left(at)` | Returns what remains of the stay. Only a reading changes the level, so if yours are rare, pass one in when this runs out |
@@ -174,12 +175,52 @@ fn main() {
 | `gap(level, at)` | Returns the `Gap { exit, entry }` that a next reading at that time would meet. It keeps no history, so it can't tell you what a gap used to be |
 
 `observe` fails with `:not_finite` for a NaN or an infinity, and with `:earlier_than(latest)` if time
-goes back. So one timestamp from far in the future shuts out the readings before it. The wall clock
-can jump, so for live readings take `began = Clock.now()` and `zero = Clock.monotonic()` once, and
-stamp each with `began + (Clock.monotonic() - zero)`.
+goes back. So one timestamp from far in the future shuts out the readings before it, until you
+[start again](#restarting). The wall clock can jump, so for live readings take `began = Clock.now()` and
+`zero = Clock.monotonic()` once, and stamp each with `began + (Clock.monotonic() - zero)`.
+
+## Restarting
+To keep an alarm through a restart, save `level()` and `changed_at` after each change, and start the next
+tracker from them:
+
+```stet
+import local/hysteresis { Ladder, Rung, Tracker }
+
+type Load = normal | critical
+
+fn main() {
+  critical = Rung<Load> { level: :critical, entry: 90.0, exit: 80.0, min_stay: 10m }
+  ladder = Ladder<Load>.new(:normal, [critical])
+  var before = Tracker.new(ladder)
+  _ = before.observe(Moment.from_seconds(0), 95.0)
+  (saved_level, saved_time) = (before.level(), before.changed_at)
+
+  // The program restarts here.
+  var tracker = Tracker.starting_at(ladder, saved_level, saved_time)
+  for (second, reading) in [(10, 85.0), (599, 50.0), (600, 50.0)] {
+    at = Moment.from_seconds(second)
+    _ = tracker.observe(at, reading)
+    Console.print("{second}s: {tracker.level()}, with {tracker.stay_left(at).seconds()}s to stay")
+  }
+}
+```
+```text
+10s: critical, with 590s to stay
+599s: critical, with 1s to stay
+600s: normal, with 0s to stay
+```
+- With a time, the stay counts from then, and an earlier reading fails with `:earlier_than` that time.
+  Without one, there's no stay to serve.
+- Starting is neither a change nor a crossing, and the first change starts from that level.
+- **Widening and runs don't survive a restart.** Every gap is as declared, and an entry or exit time that
+  was partly served starts again.
+
+To carry on after a timestamp far in the future, start at the current level with no time:
+`tracker = Tracker.starting_at(tracker.ladder, tracker.level())`.
 
 ## What's proved
-For any ladder and any readings, where a gap is what `gap` returns at the time of the reading:
+For any ladder, any starting level and any readings, where a gap is what `gap` returns at the time of
+the reading:
 
 **Levels and stays**
 - A reading inside a gap never changes the level across that gap. Once the stay is over, a reading
@@ -224,6 +265,12 @@ For any ladder and any readings, where a gap is what `gap` returns at the time o
 - Each step is within 1e-8 of where equal steps would put it, if the thresholds and limits are
   between minus and plus a million and there are at most 1,000 steps.
 
+**Starting**
+- `starting_at` accepts just the ladder's levels, and starts at that level, with every gap as declared
+  and no runs. The stay counts from the time that's given, and there's none without one.
+- A tracker that's started from another's `level()` and `changed_at` has the same level, and as much of
+  its stay left.
+
 **What's refused**
 - Only a reading that isn't finite or is out of order is refused, with the error given above, and it
   changes nothing. `observe` always ends, and never panics.
@@ -255,4 +302,5 @@ by hand.
 tests/model.tests also compares the whole package with a plain version. It runs on ticks from a
 microsecond to an hour, on fractional thresholds and the closest numbers on either side of them, with
 refused readings mixed in, with gaps that are apart, touch, overlap or share an exit, with changes
-that come while a gap's clock is stopped, and with entry times, exit times, silences and trip points.
+that come while a gap's clock is stopped, with entry times, exit times, silences and trip points, and
+with starts at any level.

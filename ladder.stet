@@ -171,6 +171,8 @@ internal fn Ladder.level_at(self, height: Size) -> read Level {
 
 // Returns how many rungs above the bottom a level is, if it's on the ladder.
 internal fn Ladder.height_of(self, level: Level) -> Size? {
+  claim if result is some(height) { height <= @rungs.size }
+
   if level == @bottom { return 0 }
   i = try @rungs.find_where(rung => rung.level == level)
   i + 1

@@ -25,7 +25,7 @@ release_and_compare() {
   diff ../expected ../printed
 }
 
-for n in 1 2 3; do
+for n in 1 2 3 4; do
   block stet $n > src/main.stet
   block text $n > ../expected
   release_and_compare
@@ -48,7 +48,16 @@ fn main() {
 
   _ = tracker.observe(later, 0.0)
   if tracker.run("wet", later) is some(run) { Console.print("drying for {run.left}") }
+
+  again = Tracker.starting_at(tracker.ladder, tracker.level(), tracker.changed_at)
+  Console.print("still {again.level()} for {again.stay_left(later)}")
+  _ = Tracker.starting_at(tracker.ladder, "damp") catch error { Console.print("{error}") }
 }
 END
-printf 'wet for 400ms, and until 0.25\ndrying for 2s\n' > ../expected
+cat > ../expected <<'END'
+wet for 400ms, and until 0.25
+drying for 2s
+still wet for 400ms
+the level to start at isn't on the ladder
+END
 release_and_compare

@@ -71,8 +71,10 @@ If the gap is crossed again during the stop, that reversal is quick, and a new s
 left. A change that doesn't cross the gap leaves its clock alone, even if it cuts a stay short. Stays,
 runs, silences and the times in a change are in real time.
 
-A jump during a stay stops at the highest urgent level whose entry is confirmed, and that level's stay
-begins. So marking a level urgent can delay a higher one, unless that one is marked urgent too.
+**A level that's entered on the way serves its whole stay.** So whatever splits one move into two, such as
+an entry time, an exit time, or a lower level's trip point or urgency, can delay the second by that long.
+If busy stays 10m, an entry time of 1s on critical makes a steady high reading wait at busy for all 10m.
+On the way up, marking the higher level urgent avoids the wait.
 
 Each exit has to be below its entry. Going up the ladder, entries have to rise and exits mustn't
 fall. Gaps may overlap, but the limits mustn't let one threshold pass another, or two entries meet.

@@ -1,4 +1,4 @@
-import hysteresis { Ladder, Rung, Tracker }
+import hysteresis { Ladder, Reason, Rung, Tracker }
 import random
 import ./load { Load, busy, change_at, critical, levels_after, second, tracker_of }
 
@@ -77,6 +77,46 @@ test "a jump during a stay isn't delayed by an urgent level if the higher one is
   var tracker = Tracker.new(Ladder.new(Load.normal, rungs, bottom_stay: 10s))
   expect levels_after(edit tracker, [(0, 75.0), (30, 5.0), (31, 95.0)])
     == [:busy, :normal, :critical]
+}
+
+// Passes in the same reading each second from 0s to 700s, and returns the changes.
+fn steady_changes(edit tracker: Tracker<Load>, reading: F64) -> List<(Int, Load, Reason)> {
+  var changes = List<(Int, Load, Reason)>()
+  for time in 0..=700 {
+    if tracker.observe(second(time), reading) is some(change) {
+      changes.push((time, change.to, change.reason))
+    }
+  }
+
+  changes
+}
+
+const long_busy = Rung { ..busy, min_stay: 10m }
+
+test "a level that's entered on the way up serves its whole stay, unless the higher one is urgent" {
+  var direct = tracker_of([long_busy, critical])
+  expect steady_changes(edit direct, 150.0) == [(0, :critical, :rose)]
+
+  var split = tracker_of([long_busy, Rung { ..critical, entry_time: 1s }])
+  expect steady_changes(edit split, 150.0) == [(0, :busy, :rose), (600, :critical, :rose)]
+
+  var urgent = tracker_of([long_busy, Rung { ..critical, entry_time: 1s, is_urgent: true }])
+  expect steady_changes(edit urgent, 150.0) == [(0, :busy, :rose), (1, :critical, :urgent(599s))]
+}
+
+test "so does one that's entered by its trip point" {
+  rungs = [
+    Rung { ..long_busy, entry_time: 1m, trip_point: 100.0 },
+    Rung { ..critical, entry_time: 1m },
+  ]
+  var tracker = tracker_of(rungs)
+  expect steady_changes(edit tracker, 105.0) == [(0, :busy, :rose), (600, :critical, :rose)]
+}
+
+test "a level that's entered on the way down serves its whole stay" {
+  var tracker = tracker_of([Rung { ..long_busy, exit_time: 1s }, critical])
+  expect change_at(edit tracker, 0, 150.0).to == :critical
+  expect steady_changes(edit tracker, 0.0) == [(0, :busy, :fell), (600, :normal, :fell)]
 }
 
 test "a stay that runs past the end of time never ends" {

@@ -293,7 +293,8 @@ doesn't run out. The code only copies levels and compares them for equality.
 - That `:limits_cross` is no stricter than it has to be, by trying every pair of small rungs.
 - That a ladder without trip points gives the changes that it did before those were added, that the
   same goes for entry and exit times, and that if it has no stays either, it gives the ones that real
-  time would. Each is checked on one recorded series.
+  time would. Each is checked on one recorded series. The first two leave out an urgent level whose gap
+  can widen, if a level below it has a stay.
 - The errors' messages.
 - That a program which adds the package can be released, even under `must not panic`, and that the
   examples above print what's shown (test/importer.sh).

@@ -87,3 +87,8 @@ These follow the written rules too, and use the same busy and critical. The wors
     While such spikes go on, it stays there, and 77 between them never enters busy.
 15. **A generous limit makes a huge step.** With a `max_entry` of 1000 on busy, meant as "no limit", three
     quick reversals take its entry from 70 to 302.5.
+
+## 2027-01-06, the owner's decisions
+- The ladder in case 1 is refused, and in case 9 the stay no longer stops the urgent gap's clock.
+- `Tracker.starting_at` is the way to carry on in cases 2 and 10.
+- Cases 4 and 11 keep their answers, and README.md gives the general limit. The rest stay as they are.

@@ -54,8 +54,8 @@ spec fn respects_stay(ladder: Ladder<Int>, level: Int, entered: Moment, next: Ch
       })
 }
 
-// The reason for `next` is :urgent just when it cut short the level's stay, and then it
-// gives exactly the time that was cut.
+// The reason for `next` is :urgent just when it cut short the level's stay, and then it gives
+// exactly the time that was cut.
 spec fn reports_cut(ladder: Ladder<Int>, level: Int, entered: Moment, next: Change<Int>) -> Bool {
   (if level == ladder.bottom { accounts_for(ladder.bottom_stay, entered, next) })
     and every rung in ladder.rungs {

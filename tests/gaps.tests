@@ -1,4 +1,4 @@
-import hysteresis { Change, Ladder, ReadingError, Rung, Tracker }
+import hysteresis { Change, Ladder, ReadingError, Reason, Rung, Tracker }
 import ./load { Load, busy, change_at, critical, levels_after, second, tracker_of }
 
 test "a change says where it went, when and why" {
@@ -58,6 +58,22 @@ test "a ladder of one level never changes" {
 test "levels may be text" {
   var tracker = Tracker.new(Ladder<Text>.new("dry", [Rung { level: "wet", entry: 1.0, exit: 0.0 }]))
   expect tracker.observe(second(0), 1.0)?.to == "wet"
+}
+
+test "negated readings and thresholds follow a battery as it runs down and is charged" {
+  var tracker = Tracker.new(Ladder<Text>.new("fine", [
+    Rung { level: "low", entry: -20.0, exit: -25.0 },
+    Rung { level: "empty", entry: -5.0, exit: -10.0 },
+  ]))
+
+  var changes = List<(Int, Text, Reason)>()
+  for time, reading in [-21.0, -20.0, -5.0, -9.0, -10.0, -25.0] {
+    if tracker.observe(second(time), reading) is some(change) {
+      changes.push((time, change.to, change.reason))
+    }
+  }
+
+  expect changes == [(1, "low", :rose), (2, "empty", :rose), (4, "low", :fell), (5, "fine", :fell)]
 }
 
 test "a reading that isn't finite is refused, and its time is forgotten" {

@@ -84,3 +84,36 @@ test "starting at the current level with no time carries on after a timestamp fa
   tracker = Tracker.starting_at(tracker.ladder, tracker.level())
   expect levels_after(edit tracker, [(5, 85.0), (10, 75.0)]) == [:critical, :busy]
 }
+
+test "a restart on a ladder with a shorter stay serves the new stay, from the saved time" {
+  var before = tracker_of([busy, staying_critical])
+  expect change_at(edit before, 0, 95.0).to == :critical
+
+  ladder = ladder_of([busy, Rung { ..critical, min_stay: 2m }])
+  var tracker = Tracker.starting_at(ladder, before.level(), before.changed_at)
+  expect tracker.stay_left(second(30)) == 90s
+  expect tracker.observe(second(119), 75.0) is none
+  change = change_at(edit tracker, 120, 75.0)
+  expect (change.to, change.reason, change.run_began) == (:busy, :fell, second(119))
+}
+
+test "a trip is refused before the start time, and at that very time cuts the whole stay" {
+  ladder = ladder_of([
+    Rung { ..busy, min_stay: 10m },
+    Rung { ..critical, is_urgent: true, entry_time: 60s, trip_point: 120.0 },
+  ])
+  var tracker = Tracker.starting_at(ladder, :busy, second(100))
+  expect tracker.observe(second(99), 0.0 / 0.0) fails :not_finite
+  expect tracker.observe(second(99), 120.0) fails :earlier_than(time) and time == second(100)
+  change = change_at(edit tracker, 100, 120.0)
+  expect (change.from, change.to, change.reason) == (:busy, :critical, :urgent(10m))
+}
+
+test "a return to the level that a tracker started at is a reversal, and its stay stops the clock" {
+  rungs = [Rung { ..critical, is_urgent: true, min_stay: 5m, max_entry: 94.0 }]
+  ladder = Ladder.new(Load.normal, rungs, widening: Widening { reversals: 1 })
+  var tracker = Tracker.starting_at(ladder, :critical)
+  expect levels_after(edit tracker, [(0, 50.0), (1, 95.0)]) == [:normal, :critical]
+  expect tracker.gap(:critical, second(900)) == Gap { exit: 80.0, entry: 91.0 }
+  expect tracker.gap(:critical, second(901)) == Gap { exit: 80.0, entry: 90.0 }
+}

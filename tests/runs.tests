@@ -58,6 +58,17 @@ test "a rise waits for an unbroken run that lasts the entry time" {
   expect tracker.run(:busy, second(55)) is none
 }
 
+test "one short dip a minute holds off an urgent alarm until the dips end" {
+  var tracker = tracker_of([Rung { ..critical, is_urgent: true, entry_time: 60s }])
+  for time in 0..660 {
+    is_dip = time % 60 == 59 and time < 600
+    expect tracker.observe(second(time), if is_dip { 89.9 } else { 110.0 }) is none
+  }
+
+  change = change_at(edit tracker, 660, 110.0)
+  expect (change.to, change.reason, change.run_began) == (:critical, :rose, second(600))
+}
+
 test "a run is confirmed after exactly its time, and only by a reading" {
   var tracker = tracker_of([Rung { ..busy, entry_time: 30s, exit_time: 10s }])
   expect tracker.observe(second(0), 75.0) is none

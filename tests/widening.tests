@@ -1,6 +1,6 @@
 import hysteresis { Gap, Ladder, Rung, Tracker, Widening }
 import random
-import ./load { Load, bounce, busy, change_at, critical, gap_now, levels_after, second }
+import ./load { Load, bounce, busy, change_at, critical, gap_now, levels_after, second, tracker_of }
 
 const elastic_busy = Rung { ..busy, max_entry: 74.0, min_exit: 52.0 }
 const elastic_critical = Rung { ..critical, max_entry: 98.0 }
@@ -49,6 +49,14 @@ test "widening stops at the limits" {
   var tracker = elastic_tracker()
   bounce(edit tracker, List.filled_by(each(9, 100), i => i))
   expect gap_now(tracker, :busy) == widest
+}
+
+test "a generous limit makes a huge step" {
+  var tracker = tracker_of([Rung { ..busy, max_entry: 1000.0 }])
+  expect levels_after(edit tracker, [(0, 75.0), (1, 50.0), (2, 75.0), (3, 50.0), (4, 302.0)])
+    == [:busy, :normal, :busy, :normal, :normal]
+  change = change_at(edit tracker, 5, 302.5)
+  expect (change.to, change.reason, change.threshold) == (:busy, :rose, 302.5)
 }
 
 test "only the gaps that were crossed widen, and only on the sides that have limits" {

@@ -44,6 +44,9 @@ pub data Bounce {
   step: Int = 0,
 } where step >= 0
 
+// The earliest time that a Moment can hold, which is about 18,000 years before 1970.
+const first_moment_micros = -(1 << 59)
+
 pub spec fn Bounce.fits(self, widening: Widening) -> Bool {
   widening.is_sound()
     and 0 <= @reversals < widening.reversals
@@ -51,7 +54,7 @@ pub spec fn Bounce.fits(self, widening: Widening) -> Bool {
     and @stop >= 0s
     and if @crossed_at is some(last) {
       // The calm is no longer than all the time there has been, so adding to it is never clamped.
-      0 <= @earlier_calm.micros() <= last.micros() + (1 << 59)
+      0 <= @earlier_calm.micros() <= last.micros() - first_moment_micros
     } else {
       @earlier_calm == 0s and @step == 0
     }

@@ -158,21 +158,10 @@ pub fn Tracker.level(self) -> Level {
   @ladder.level_at(@height)
 }
 
-// The minimum stay that was declared for the current level.
-internal spec fn Tracker.stay(self) -> Duration {
-  if @height == 0 { @ladder.bottom_stay } else { @ladder.rungs[@height - 1].min_stay }
-}
-
-// How long a crossing that led to the current level stops a gap's clock for.
-internal spec fn Tracker.stop(self, i: Size) -> Duration {
-  way_back = @ladder.time_to_go_back(i, @height)
-  if @height <= i and @ladder.rungs[i].is_urgent { way_back } else { max(@stay(), way_back) }
-}
-
 // Returns how much of the level's minimum stay remains at a time. Only a reading changes the level,
 // so if yours are rare, pass one in when this runs out.
 pub fn Tracker.stay_left(self, at: Moment) -> Duration {
-  spec stay = @stay()
+  spec stay = @ladder.declared_stay(@height)
 
   claim (result > 0s) == (@changed_at is some(start) and at - start < stay)
 
@@ -269,6 +258,18 @@ spec fn Tracker.confirms(self, i: Size, at: Moment, reading: F64) -> Bool {
   is_served = at.micros() >= (@run_start(i, at) else at).micros() + @time_to_cross(i).micros()
   trips = @height <= i and @ladder.rungs[i].trip_point is some(point) and reading >= point
   @is_across(i, at, reading) and (is_served or trips)
+}
+
+// Whether the gaps are as they were in `before`, but for one crossing of each that lies on the way
+// between these two heights.
+spec fn Tracker.has_crossed(self, before: Tracker<Level>, from: Int, to: Int, at: Moment) -> Bool {
+  @bounces.size == before.bounces.size and every i, state in @bounces {
+    if (from > i) != (to > i) {
+      state.follows_crossing(before.bounces[i], at, @ladder.clock_stop(i, to), @ladder.widening)
+    } else {
+      state == before.bounces[i]
+    }
+  }
 }
 
 // Takes in a reading, and returns the change that it causes, if any. One change may pass several
@@ -374,60 +375,28 @@ pub fn Tracker.observe(edit self, at: Moment, reading: F64) -> Change<Level>? fa
   // A change counts as one crossing of each gap that it passes, and stops that gap's clock for the
   // longer of the new level's stay and the time needed to go back. After a fall, the stay doesn't
   // count for an urgent level's gap. Nothing else touches a gap.
-  claim every i, state in @bounces {
-    if (@height > i) != (before.height > i) {
-      state.follows_crossing(before.bounces[i], at, @stop(i), @ladder.widening)
-    } else {
-      state == before.bounces[i]
-    }
-  }
+  claim @has_crossed(before, before.height, @height, at)
 
   if not reading.is_finite() { fail :not_finite }
   if @latest is some(latest) and at < latest { fail :earlier_than(latest) }
 
-  wanted = @height_for(at, reading)
-  @note_runs(at, wanted)
-  if wanted == @height { return none }
+  called_for = @height_for(at, reading)
+  @note_runs(at, called_for)
+  if called_for == @height { return none }
 
   stay_left = @stay_left(at)
-  target = @confirmed_height(at, reading, wanted, stay_left > 0s)
+  target = @confirmed_height(at, reading, called_for, stay_left > 0s)
   if target == @height { return none }
 
   from = @level()
   (reason, threshold, run_began) = @reason_for(target, at, stay_left)
-  stay = @ladder.min_stay_at(target)
-  var longest_exit = 0s
-  for i in reverse min(@height, target)..max(@height, target) {
-    // The prover can do without this, but slowly, and every importer's release proves it again.
-    invariant @bounces.size == before.bounces.size and every j, state in @bounces {
-      if i <= j < max(@height, target) {
-        held_for = if target <= j and @ladder.rungs[j].is_urgent { 0s } else { stay }
-        stop = max(held_for, @ladder.time_to_go_back(j, target))
-        state.follows_crossing(before.bounces[j], at, stop, @ladder.widening)
-      } else {
-        state == before.bounces[j]
-      }
-    }
-
-    invariant if target > @height {
-      longest_exit == if i < target { @ladder.time_to_go_back(i, target) } else { 0s }
-    }
-
-    longest_exit = max(longest_exit, @ladder.rungs[i].exit_time)
-    way_back = if target > @height { longest_exit } else { @ladder.rungs[i].entry_time }
-
-    // A stay doesn't hold up a return to an urgent level, so it mustn't keep that gap wide.
-    held_for = if target < @height and @ladder.rungs[i].is_urgent { 0s } else { stay }
-    @bounces[i].cross(at, max(held_for, way_back), @ladder.widening)
-  }
-
-  @height = target
-  @changed_at = at
+  if target > @height { @rise_to(target, at) } else { @fall_to(target, at) }
   Change { from, to: @level(), at, reading, threshold, reason, run_began }
 }
 
-// Returns the height that a reading calls for.
-fn Tracker.height_for(self, at: Moment, reading: F64) -> Size {
+// Returns the height that a reading calls for. For most readings this is nearly all the work, and
+// without `inline` those take about 13% longer.
+inline fn Tracker.height_for(self, at: Moment, reading: F64) -> Size {
   claim result <= @ladder.rungs.size
   claim every i in 0..@ladder.rungs.size {
     ((@height > i) != (result > i)) == @is_across(i, at, reading)
@@ -441,41 +410,53 @@ fn Tracker.height_for(self, at: Moment, reading: F64) -> Size {
 
 // Accepts a reading that calls for this height. Each gap on the way there begins a run or carries
 // one on, and any other run ends.
-fn Tracker.note_runs(edit self, at: Moment, wanted: Size) {
-  require wanted <= @ladder.rungs.size
+fn Tracker.note_runs(edit self, at: Moment, called_for: Size) {
+  require called_for <= @ladder.rungs.size
   proved require at >= (@latest else at)
 
   claim every i, began in @run_starts {
-    if (@height > i) != (wanted > i) { began == ((old self).run_start(i, at) else at) }
+    if (@height > i) != (called_for > i) { began == ((old self).run_start(i, at) else at) }
   }
 
   // Most readings lie beyond no gap, and have no runs to note.
-  if wanted != @height {
-    // The gaps between the level and `kept` have runs that carry on.
+  if called_for != @height {
+    // The last reading's runs go as far as `reached`. Those between the level and `kept` carry on.
     reached = if @is_silent(at) { @height } else { @called_for }
-    kept = reached.clamp(min(@height, wanted), max(@height, wanted))
-    for i in min(kept, wanted)..max(kept, wanted) { @run_starts[i] = at }
+    kept = reached.clamp(min(@height, called_for), max(@height, called_for))
+    for i in min(kept, called_for)..max(kept, called_for) { @run_starts[i] = at }
   }
 
-  @called_for = wanted
+  @called_for = called_for
   @latest = at
 }
 
-// Returns how far toward `wanted` the level may go, once a reading's runs have been noted.
-fn Tracker.confirmed_height(self, at: Moment, reading: F64, wanted: Size, is_held: Bool) -> Size {
-  require wanted <= @ladder.rungs.size
+// Returns how far toward `called_for` the level may go, once a reading's runs have been noted.
+fn Tracker.confirmed_height(
+  self,
+  at: Moment,
+  reading: F64,
+  called_for: Size,
+  is_held: Bool,
+) -> Size {
+  require called_for <= @ladder.rungs.size
 
   claim result <= @ladder.rungs.size
 
-  // A level above `wanted` can't be tripped, since no entry widens past its trip point.
-  for i in reverse @height..wanted {
+  // It stops short of no urgent level that's confirmed. This keeps the proof of `observe` quick.
+  claim every i in max(result, @height)..called_for {
+    rung = @ladder.rungs[i]
+    if rung.is_urgent { @run_left(i, at) > 0s and not rung.is_tripped_by(reading) }
+  }
+
+  // A level above `called_for` can't be tripped, since no entry widens past its trip point.
+  for i in reverse @height..called_for {
     is_confirmed = @run_left(i, at) == 0s or @ladder.rungs[i].is_tripped_by(reading)
     if is_confirmed and (@ladder.rungs[i].is_urgent or not is_held) { return i + 1 }
   }
 
   if is_held { return @height }
   var height = @height
-  while height > wanted and @run_left(height - 1, at) == 0s { height -= 1 }
+  while height > called_for and @run_left(height - 1, at) == 0s { height -= 1 }
   height
 }
 
@@ -503,4 +484,50 @@ fn Tracker.reason_for(
 
   reason: Reason = if stay_left > 0s { :urgent(stay_left) } else { :rose }
   (reason, @gap_at(target - 1, at).entry, @run_starts[target - 1])
+}
+
+// Moves up to this height, and records a crossing of each gap on the way.
+fn Tracker.rise_to(edit self, target: Size, at: Moment) {
+  require target <= @ladder.rungs.size
+  proved require @height < target <= @called_for, @latest == at
+
+  claim @height == target and @changed_at == at
+  claim @has_crossed(old self, old @height, target, at)
+
+  // Going back across a gap takes its own exit time, and that of each gap up to the new level.
+  // Starting from the top finds the longest of those for every gap in one pass.
+  stay = @ladder.min_stay_at(target)
+  var stop = stay
+  for i in reverse @height..target {
+    invariant stop == if i < target { @ladder.clock_stop(i, target) } else { stay }
+
+    // The prover can do without this, but slowly, and every importer's release proves it again.
+    invariant @has_crossed(old self, i, target, at)
+
+    stop = max(stop, @ladder.rungs[i].exit_time)
+    @bounces[i].cross(at, stop, @ladder.widening)
+  }
+
+  @height = target
+  @changed_at = at
+}
+
+// Moves down to this height, and records a crossing of each gap on the way.
+fn Tracker.fall_to(edit self, target: Size, at: Moment) {
+  require target <= @ladder.rungs.size
+  proved require @called_for <= target < @height, @latest == at
+
+  claim @height == target and @changed_at == at
+  claim @has_crossed(old self, old @height, target, at)
+
+  stay = @ladder.min_stay_at(target)
+  for i in target..@height {
+    // This is here to keep importers' releases quick, like the one in rise_to.
+    invariant @has_crossed(old self, i, target, at)
+
+    @bounces[i].cross(at, @ladder.rungs[i].wait_to_enter(stay), @ladder.widening)
+  }
+
+  @height = target
+  @changed_at = at
 }

@@ -42,6 +42,12 @@ internal fn Rung.is_tripped_by(self, reading: F64) -> Bool {
   @trip_point is some(point) and reading >= point
 }
 
+// Returns how long a rise to this level has to wait, from the start of a lower level's stay. It
+// takes no account of trip points.
+internal fn Rung.wait_to_enter(self, lower_stay: Duration) -> Duration {
+  if @is_urgent { @entry_time } else { max(lower_stay, @entry_time) }
+}
+
 // Returns the gap after `step` of the `steps` that lead to its limits.
 internal fn Rung.gap_after(self, step: Int, steps: Int) -> Gap {
   proved require is_sound_rung(self), 0 <= step <= steps
@@ -182,6 +188,17 @@ internal fn Ladder.min_stay_at(self, height: Size) -> Duration {
   require height <= @rungs.size
 
   if height == 0 { @bottom_stay } else { @rungs[height - 1].min_stay }
+}
+
+// The minimum stay that was declared for the level at this height.
+internal spec fn Ladder.declared_stay(self, height: Int) -> Duration {
+  if height == 0 { @bottom_stay } else { @rungs[height - 1].min_stay }
+}
+
+// How long a change to this height stops the clock of gap `i`, if it crosses that gap.
+internal spec fn Ladder.clock_stop(self, i: Int, height: Int) -> Duration {
+  way_back = @time_to_go_back(i, height)
+  if height <= i and @rungs[i].is_urgent { way_back } else { max(@declared_stay(height), way_back) }
 }
 
 // How long it takes to confirm the way back across gap `i`, from this height.

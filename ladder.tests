@@ -1,11 +1,5 @@
 import random
-
-type Load = normal | busy | critical
-
-const busy = Rung<Load> { level: :busy, entry: 70.0, exit: 60.0 }
-const critical = Rung<Load> { level: :critical, entry: 90.0, exit: 80.0 }
-
-fn ladder_of(rungs: [Rung<Load>]) -> Ladder<Load> { Ladder.new(Load.normal, rungs) }
+import ./tests/helpers { Load, busy, critical, ladder_of }
 
 test "a ladder keeps what was declared" {
   ladder = ladder_of([busy, critical])

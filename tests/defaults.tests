@@ -1,11 +1,9 @@
 // The defaults that README.md gives, as a caller who declares none of them meets them.
 import hysteresis { Gap, Ladder, Rung, Tracker, Widening }
-import ./load { Load, bounce, busy, critical, gap_now, levels_after, second, tracker_of }
-
-const elastic_busy = Rung { ..busy, max_entry: 74.0, min_exit: 52.0 }
-
-const declared = Gap { exit: 60.0, entry: 70.0 }
-const one_step = Gap { exit: 58.0, entry: 71.0 }
+import ./helpers {
+  Load, bounce, busy, critical, declared_busy, gap_now, levels_after, lopsided_busy,
+  lopsided_one_step, second, tracker_of,
+}
 
 test "the defaults are the ones in the README's tables" {
   expect Widening {} == Widening { quick: 1m, reversals: 3, steps: 4, calm: 10m }
@@ -30,7 +28,7 @@ test "the defaults are the ones in the README's tables" {
 test "by default no level has a stay, and no threshold moves" {
   var tracker = tracker_of([busy])
   bounce(edit tracker, List.filled(50, 0))
-  expect gap_now(tracker, :busy) == declared
+  expect gap_now(tracker, :busy) == declared_busy
 }
 
 test "by default a level isn't urgent" {
@@ -39,15 +37,15 @@ test "by default a level isn't urgent" {
 }
 
 test "by default a reversal is quick for exactly a minute" {
-  (late, gap) = each((0s, one_step), (1us, declared))
-  var tracker = tracker_of([elastic_busy])
+  (late, gap) = each((0s, lopsided_one_step), (1us, declared_busy))
+  var tracker = tracker_of([lopsided_busy])
   bounce(edit tracker, [0, 60, 120])
   expect tracker.observe(second(180) + late, 0.0) is not none
   expect gap_now(tracker, :busy) == gap
 }
 
 test "by default every third quick reversal is a step, and four steps reach the limits" {
-  var tracker = tracker_of([elastic_busy])
+  var tracker = tracker_of([lopsided_busy])
 
   // The first change isn't a reversal, so the one at second n is the nth.
   for time, step in [0, 0, 0, 1, 1, 1, 2, 2, 2, 3, 3, 3, 4, 4, 4, 4] {
@@ -57,8 +55,8 @@ test "by default every third quick reversal is a step, and four steps reach the 
 }
 
 test "by default a step is taken back after exactly ten minutes of calm" {
-  var tracker = tracker_of([elastic_busy])
+  var tracker = tracker_of([lopsided_busy])
   bounce(edit tracker, [0, 1, 2, 3])
-  expect tracker.gap(:busy, second(603) - 1us) == one_step
-  expect tracker.gap(:busy, second(603)) == declared
+  expect tracker.gap(:busy, second(603) - 1us) == lopsided_one_step
+  expect tracker.gap(:busy, second(603)) == declared_busy
 }

@@ -1,5 +1,5 @@
 import hysteresis { Change, Ladder, ReadingError, Reason, Rung, Tracker }
-import ./load { Load, busy, change_at, critical, levels_after, second, tracker_of }
+import ./helpers { Load, busy, change_at, critical, levels_after, second, tracker_of }
 
 test "a change says where it went, when and why" {
   var tracker = tracker_of([busy, critical])

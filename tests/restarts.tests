@@ -1,11 +1,11 @@
 // A program that restarts carries on from the level that it had reached.
 import hysteresis { Change, Gap, Ladder, Run, Rung, StartError, Tracker, Widening }
-import ./load { Load, busy, change_at, critical, levels_after, second, tracker_of }
-
-const staying_critical = Rung { ..critical, min_stay: 10m }
+import ./helpers {
+  Load, busy, change_at, critical, critical_for_10m, ladder_of, levels_after, second, tracker_of,
+}
 
 test "a restart keeps an alarm and its stay" {
-  var before = tracker_of([busy, staying_critical])
+  var before = tracker_of([busy, critical_for_10m])
   expect change_at(edit before, 0, 95.0).to == :critical
 
   var tracker = Tracker.starting_at(before.ladder, before.level(), before.changed_at)
@@ -13,10 +13,8 @@ test "a restart keeps an alarm and its stay" {
     == [:critical, :critical, :normal]
 }
 
-fn ladder_of(rungs: [Rung<Load>]) -> Ladder<Load> { Ladder.new(Load.normal, rungs) }
-
 test "with a time, the stay counts from then, and an earlier reading is refused" {
-  var tracker = Tracker.starting_at(ladder_of([busy, staying_critical]), :critical, second(0))
+  var tracker = Tracker.starting_at(ladder_of([busy, critical_for_10m]), :critical, second(0))
   expect tracker.observe(second(0) - each(1s, 1us), 85.0) fails :earlier_than(time)
     and time == second(0)
   expect tracker.stay_left(second(10)) == 590s
@@ -33,7 +31,7 @@ test "with a time, the stay counts from then, and an earlier reading is refused"
 }
 
 test "without a time there's no stay, and starting is no crossing and begins no run" {
-  rungs = [busy, Rung { ..staying_critical, exit_time: 20s, max_entry: 94.0 }]
+  rungs = [busy, Rung { ..critical_for_10m, exit_time: 20s, max_entry: 94.0 }]
   ladder = Ladder.new(Load.normal, rungs, widening: Widening { reversals: 1 })
   var tracker = Tracker.starting_at(ladder, :critical)
   expect tracker.run(each(Load.busy, Load.critical), second(10)) is none
@@ -77,7 +75,7 @@ test "widening and runs don't survive a restart" {
 }
 
 test "starting at the current level with no time carries on after a timestamp far in the future" {
-  var tracker = tracker_of([busy, staying_critical])
+  var tracker = tracker_of([busy, critical_for_10m])
   expect change_at(edit tracker, 1_000_000_000, 95.0).to == :critical
   expect tracker.observe(second(5), 85.0) fails :earlier_than(_)
 
@@ -86,7 +84,7 @@ test "starting at the current level with no time carries on after a timestamp fa
 }
 
 test "a restart on a ladder with a shorter stay serves the new stay, from the saved time" {
-  var before = tracker_of([busy, staying_critical])
+  var before = tracker_of([busy, critical_for_10m])
   expect change_at(edit before, 0, 95.0).to == :critical
 
   ladder = ladder_of([busy, Rung { ..critical, min_stay: 2m }])

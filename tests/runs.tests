@@ -1,18 +1,19 @@
 // A run is an unbroken series of readings across a gap from the level.
 import hysteresis { Change, Ladder, Run, Rung, Tracker }
-import ./load { Load, busy, change_at, critical, levels_after, second, tracker_of }
-
-const staying_busy = Rung { ..busy, min_stay: 60s }
+import ./helpers {
+  Load, busy, busy_after_10s_for_60s, busy_for_60s, change_at, critical, critical_after_30s,
+  levels_after, second, tracker_of,
+}
 
 test "a change is dated from the first reading of its run, though a stay held that back" {
   (reading, next) = each((50.0, 60.0), (95.0, 90.0))
-  var tracker = tracker_of([staying_busy, critical])
+  var tracker = tracker_of([busy_for_60s, critical])
   _ = levels_after(edit tracker, [(0, 75.0), (30, reading), (45, next)])
   expect change_at(edit tracker, 60, reading).run_began == second(30)
 }
 
 test "any other reading ends a run, even one inside the gap or at the same time" {
-  var tracker = tracker_of([staying_busy, critical])
+  var tracker = tracker_of([busy_for_60s, critical])
   _ = levels_after(edit tracker, [
     (0, 75.0),
     (30, 50.0),
@@ -23,7 +24,7 @@ test "any other reading ends a run, even one inside the gap or at the same time"
 }
 
 test "a run carries on through refused readings" {
-  var tracker = tracker_of([staying_busy])
+  var tracker = tracker_of([busy_for_60s])
   _ = levels_after(edit tracker, [(0, 75.0), (30, 50.0)])
   expect tracker.observe(second(40), F64.infinity()) fails :not_finite
   expect tracker.observe(second(29), 75.0) fails :earlier_than(_)
@@ -87,18 +88,15 @@ test "a rise goes to the highest confirmed entry, though one between isn't confi
   expect (change.from, change.to, change.run_began) == (:normal, :critical, second(5))
 }
 
-const waiting_busy = Rung { ..staying_busy, entry_time: 10s }
-const waiting_critical = Rung { ..critical, entry_time: 30s }
-
 test "an urgent level serves its entry time, and then cuts a stay short" {
-  var tracker = tracker_of([waiting_busy, Rung { ..waiting_critical, is_urgent: true }])
+  var tracker = tracker_of([busy_after_10s_for_60s, Rung { ..critical_after_30s, is_urgent: true }])
   expect levels_after(edit tracker, [(0, 95.0), (10, 95.0), (20, 95.0)]) == [:normal, :busy, :busy]
   change = change_at(edit tracker, 30, 95.0)
   expect (change.to, change.reason, change.run_began) == (:critical, :urgent(40s), second(0))
 }
 
 test "a level that isn't urgent waits for the stay as well, and its run carries on" {
-  var tracker = tracker_of([waiting_busy, waiting_critical])
+  var tracker = tracker_of([busy_after_10s_for_60s, critical_after_30s])
   expect levels_after(edit tracker, [(0, 95.0), (10, 95.0), (20, 95.0), (30, 95.0)])
     == [:normal, :busy, :busy, :busy]
   expect tracker.run(:critical, second(30)) == Run { began: second(0), left: 0s }
@@ -125,7 +123,7 @@ test "a fall goes as far as the exits are confirmed, and the rest of the way lat
 }
 
 test "an exit time can be served during a stay" {
-  var tracker = tracker_of([Rung { ..staying_busy, exit_time: 20s }])
+  var tracker = tracker_of([Rung { ..busy_for_60s, exit_time: 20s }])
   expect levels_after(edit tracker, [(0, 75.0), (30, 50.0), (55, 50.0)]) == [:busy, :busy, :busy]
   change = change_at(edit tracker, 60, 50.0)
   expect (change.to, change.run_began) == (:normal, second(30))
@@ -139,7 +137,7 @@ test "an entry time that runs past the end of time is never served" {
 }
 
 test "what's left of a run counts down to zero between readings, and the level stays put" {
-  var tracker = tracker_of([waiting_busy])
+  var tracker = tracker_of([busy_after_10s_for_60s])
   _ = tracker.observe(second(0), 75.0)
   (at, left) = each((second(0), 10s), (second(10) - 1us, 1us), (second(10), 0s), (second(99), 0s))
   expect tracker.run(:busy, at) == Run { began: second(0), left }
@@ -154,14 +152,14 @@ test "the run of a level that has been reached is toward its exit" {
 }
 
 test "there's no run before any reading, for the bottom level, or for one that isn't on the ladder" {
-  var tracker = tracker_of([waiting_busy])
+  var tracker = tracker_of([busy_after_10s_for_60s])
   expect tracker.run(:busy, second(0)) is none
   _ = tracker.observe(second(0), 95.0)
   expect tracker.run(each(Load.normal, Load.critical), second(0)) is none
 }
 
 test "asked about a time before the last reading, a run is as that reading left it" {
-  var tracker = tracker_of([waiting_busy])
+  var tracker = tracker_of([busy_after_10s_for_60s])
   _ = levels_after(edit tracker, [(5, 75.0), (9, 75.0)])
   expect tracker.run(:busy, second(each(0, 5, 8, 9))) == Run { began: second(5), left: 6s }
 }
@@ -195,7 +193,7 @@ test "readings that are further apart than the longest silence only confirm a ti
 }
 
 test "by default no silence ends a run" {
-  var tracker = tracker_of([waiting_busy])
+  var tracker = tracker_of([busy_after_10s_for_60s])
   expect tracker.observe(second(0), 75.0) is none
   expect change_at(edit tracker, 500_000_000_000, 75.0).run_began == second(0)
 }

@@ -1,20 +1,20 @@
 import hysteresis { Ladder, Reason, Rung, Tracker }
 import random
-import ./load { Load, busy, change_at, critical, levels_after, second, tracker_of }
-
-const slow_busy = Rung { ..busy, min_stay: 30s }
-const urgent_critical = Rung { ..critical, min_stay: 60s, is_urgent: true }
+import ./helpers {
+  Load, busy, busy_for_10m, busy_for_30s, change_at, critical, levels_after, second, tracker_of,
+  urgent_critical_for_60s,
+}
 
 test "a stay holds the level in both directions, until exactly its end" {
   (reading, next) = each((10.0, Load.normal), (95.0, Load.critical))
-  var tracker = tracker_of([slow_busy, critical])
+  var tracker = tracker_of([busy_for_30s, critical])
   expect levels_after(edit tracker, [(0, 75.0), (29, reading)]) == [:busy, :busy]
   expect tracker.observe(second(30) - 1us, reading) is none
   expect levels_after(edit tracker, [(30, reading)]) == [next]
 }
 
 test "a reading that was held back isn't acted on later" {
-  var tracker = tracker_of([slow_busy])
+  var tracker = tracker_of([busy_for_30s])
   expect levels_after(edit tracker, [(0, 75.0), (10, 5.0), (30, 65.0)]) == [:busy, :busy, :busy]
 }
 
@@ -25,14 +25,14 @@ test "the bottom level's stay applies on a return, but not at the start" {
 }
 
 test "stay_left counts down to zero" {
-  var tracker = tracker_of([slow_busy])
+  var tracker = tracker_of([busy_for_30s])
   expect tracker.stay_left(second(0)) == 0s
   _ = change_at(edit tracker, 0, 75.0)
   expect [0, 12, 30, 99].map(time => tracker.stay_left(second(time))) == [30s, 18s, 0s, 0s]
 }
 
 test "an urgent level cuts a stay short, and says by how much" {
-  var tracker = tracker_of([slow_busy, urgent_critical])
+  var tracker = tracker_of([busy_for_30s, urgent_critical_for_60s])
   _ = change_at(edit tracker, 0, 75.0)
   change = change_at(edit tracker, 10, 95.0)
   expect (change.to, change.reason, change.threshold) == (:critical, :urgent(20s), 90.0)
@@ -40,7 +40,7 @@ test "an urgent level cuts a stay short, and says by how much" {
 
 test "what's left of a stay, and what's cut from it, are exact to the microsecond" {
   left = each(1us, 400ms, 1s - 1us, 1s + 1us, 30s - 1us, 30s)
-  var tracker = tracker_of([slow_busy, urgent_critical])
+  var tracker = tracker_of([busy_for_30s, urgent_critical_for_60s])
   began = second(7) + 123_456us
   _ = tracker.observe(began, 75.0)
   expect tracker.stay_left(began + 30s - left) == left
@@ -48,13 +48,13 @@ test "what's left of a stay, and what's cut from it, are exact to the microsecon
 }
 
 test "asked about a time before the stay began, stay_left still counts to its end" {
-  var tracker = tracker_of([slow_busy])
+  var tracker = tracker_of([busy_for_30s])
   _ = change_at(edit tracker, 10, 75.0)
   expect tracker.stay_left(second(4)) == 36s
 }
 
 test "an urgent level that cuts nothing short just rose, and serves its own stay" {
-  var tracker = tracker_of([slow_busy, urgent_critical])
+  var tracker = tracker_of([busy_for_30s, urgent_critical_for_60s])
   expect change_at(edit tracker, 0, 95.0).reason == :rose
   expect levels_after(edit tracker, [(59, 5.0), (60, 5.0)]) == [:critical, :normal]
 }
@@ -66,14 +66,14 @@ test "falling to an urgent level waits for the stay" {
 }
 
 test "a jump during a stay stops at the highest urgent level" {
-  rungs = [Rung { ..slow_busy, is_urgent: true }, critical]
+  rungs = [Rung { ..busy_for_30s, is_urgent: true }, critical]
   var tracker = Tracker.new(Ladder.new(Load.normal, rungs, bottom_stay: 10s))
   expect levels_after(edit tracker, [(0, 75.0), (30, 5.0), (31, 95.0), (60, 95.0), (61, 95.0)])
     == [:busy, :normal, :busy, :busy, :critical]
 }
 
 test "a jump during a stay isn't delayed by an urgent level if the higher one is urgent too" {
-  rungs = [Rung { ..slow_busy, is_urgent: true }, urgent_critical]
+  rungs = [Rung { ..busy_for_30s, is_urgent: true }, urgent_critical_for_60s]
   var tracker = Tracker.new(Ladder.new(Load.normal, rungs, bottom_stay: 10s))
   expect levels_after(edit tracker, [(0, 75.0), (30, 5.0), (31, 95.0)])
     == [:busy, :normal, :critical]
@@ -91,22 +91,20 @@ fn steady_changes(edit tracker: Tracker<Load>, reading: F64) -> List<(Int, Load,
   changes
 }
 
-const long_busy = Rung { ..busy, min_stay: 10m }
-
 test "a level that's entered on the way up serves its whole stay, unless the higher one is urgent" {
-  var direct = tracker_of([long_busy, critical])
+  var direct = tracker_of([busy_for_10m, critical])
   expect steady_changes(edit direct, 150.0) == [(0, :critical, :rose)]
 
-  var split = tracker_of([long_busy, Rung { ..critical, entry_time: 1s }])
+  var split = tracker_of([busy_for_10m, Rung { ..critical, entry_time: 1s }])
   expect steady_changes(edit split, 150.0) == [(0, :busy, :rose), (600, :critical, :rose)]
 
-  var urgent = tracker_of([long_busy, Rung { ..critical, entry_time: 1s, is_urgent: true }])
+  var urgent = tracker_of([busy_for_10m, Rung { ..critical, entry_time: 1s, is_urgent: true }])
   expect steady_changes(edit urgent, 150.0) == [(0, :busy, :rose), (1, :critical, :urgent(599s))]
 }
 
 test "so does one that's entered by its trip point" {
   rungs = [
-    Rung { ..long_busy, entry_time: 1m, trip_point: 100.0 },
+    Rung { ..busy_for_10m, entry_time: 1m, trip_point: 100.0 },
     Rung { ..critical, entry_time: 1m },
   ]
   var tracker = tracker_of(rungs)
@@ -114,7 +112,7 @@ test "so does one that's entered by its trip point" {
 }
 
 test "a level that's entered on the way down serves its whole stay" {
-  var tracker = tracker_of([Rung { ..long_busy, exit_time: 1s }, critical])
+  var tracker = tracker_of([Rung { ..busy_for_10m, exit_time: 1s }, critical])
   expect change_at(edit tracker, 0, 150.0).to == :critical
   expect steady_changes(edit tracker, 0.0) == [(0, :busy, :fell), (600, :normal, :fell)]
 }
@@ -133,8 +131,8 @@ test "with stays but no entry or exit times, a long noisy series gives the recor
     (94.0, (3_235, 1_247_727_605, 253_017.0, 12_149s)),
   )
   rungs = [
-    Rung { ..slow_busy, max_entry: 78.0, min_exit: 52.0 },
-    Rung { ..urgent_critical, max_entry },
+    Rung { ..busy_for_30s, max_entry: 78.0, min_exit: 52.0 },
+    Rung { ..urgent_critical_for_60s, max_entry },
   ]
   var tracker = Tracker.new(Ladder.new(Load.normal, rungs, bottom_stay: 10s)), rng = random.new(1)
   var time = 0, changes = 0, times = 0, thresholds = 0.0, cuts = 0s

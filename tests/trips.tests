@@ -1,14 +1,13 @@
 // A reading at or above a level's trip point doesn't wait for its entry time.
 import hysteresis { Change, Gap, Ladder, Run, Rung, Tracker, Widening }
 import random
-import ./load { Load, bounce, busy, change_at, critical, gap_now, levels_after, second, tracker_of }
-
-const waiting_busy = Rung { ..busy, entry_time: 60s }
-const staying_busy = Rung { ..busy, min_stay: 30s }
-const tripping_critical = Rung { ..critical, entry_time: 60s, trip_point: 120.0 }
+import ./helpers {
+  Load, bounce, busy, busy_after_60s, busy_for_30s, change_at, critical, gap_now, levels_after,
+  second, tracker_of, tripping_at_120, urgent_tripping_at_100,
+}
 
 test "a reading at the trip point doesn't wait, and is reported like any other rise" {
-  var tracker = tracker_of([waiting_busy, tripping_critical])
+  var tracker = tracker_of([busy_after_60s, tripping_at_120])
   below = each(119.0, F64(120.0).nextafter(0.0))
   expect levels_after(edit tracker, [(0, 95.0), (5, below)]) == [:normal, :normal]
   expect tracker.observe(second(10), 120.0) == Change<Load> {
@@ -23,13 +22,13 @@ test "a reading at the trip point doesn't wait, and is reported like any other r
 }
 
 test "the first reading of a run can trip a level" {
-  var tracker = tracker_of([waiting_busy, tripping_critical])
+  var tracker = tracker_of([busy_after_60s, tripping_at_120])
   change = change_at(edit tracker, 7, 150.0)
   expect (change.to, change.run_began) == (:critical, second(7))
 }
 
 test "a trip point doesn't shorten a higher level's entry time" {
-  var tracker = tracker_of([Rung { ..busy, entry_time: 30s, trip_point: 100.0 }, tripping_critical])
+  var tracker = tracker_of([Rung { ..busy, entry_time: 30s, trip_point: 100.0 }, tripping_at_120])
   change = change_at(edit tracker, 0, 105.0)
   expect (change.to, change.threshold) == (:busy, 70.0)
   expect tracker.run(:critical, second(0)) == Run { began: second(0), left: 60s }
@@ -37,14 +36,14 @@ test "a trip point doesn't shorten a higher level's entry time" {
 }
 
 test "tripping an urgent level cuts a stay short" {
-  var tracker = tracker_of([staying_busy, Rung { ..tripping_critical, is_urgent: true }])
+  var tracker = tracker_of([busy_for_30s, Rung { ..tripping_at_120, is_urgent: true }])
   expect change_at(edit tracker, 0, 75.0).to == :busy
   change = change_at(edit tracker, 10, 125.0)
   expect (change.to, change.reason, change.run_began) == (:critical, :urgent(20s), second(10))
 }
 
 test "a stay holds back a trip of a level that isn't urgent, and the trip isn't remembered" {
-  var tracker = tracker_of([staying_busy, tripping_critical])
+  var tracker = tracker_of([busy_for_30s, tripping_at_120])
   expect levels_after(edit tracker, [(0, 75.0), (10, 125.0)]) == [:busy, :busy]
   expect tracker.run(:critical, second(10)) == Run { began: second(10), left: 60s }
   expect tracker.observe(second(30), 119.0) is none
@@ -54,7 +53,7 @@ test "a stay holds back a trip of a level that isn't urgent, and the trip isn't 
 }
 
 test "a trip after a silence begins a run of its own" {
-  rungs = [waiting_busy, tripping_critical]
+  rungs = [busy_after_60s, tripping_at_120]
   var tracker = Tracker.new(Ladder.new(Load.normal, rungs, longest_silence: 20s))
   expect tracker.observe(second(0), 95.0) is none
   change = change_at(edit tracker, 50, 130.0)
@@ -62,7 +61,7 @@ test "a trip after a silence begins a run of its own" {
 }
 
 test "a level that was tripped is left as usual, and its next entry waits" {
-  var tracker = tracker_of([busy, Rung { ..tripping_critical, exit_time: 20s }])
+  var tracker = tracker_of([busy, Rung { ..tripping_at_120, exit_time: 20s }])
   expect levels_after(edit tracker, [(0, 130.0), (5, 75.0), (25, 75.0), (30, 95.0), (89, 95.0)])
     == [:critical, :critical, :busy, :busy, :busy]
   change = change_at(edit tracker, 90, 95.0)
@@ -70,32 +69,30 @@ test "a level that was tripped is left as usual, and its next entry waits" {
 }
 
 test "a trip point at the entry leaves nothing to wait for" {
-  var tracker = tracker_of([busy, Rung { ..tripping_critical, trip_point: 90.0 }])
+  var tracker = tracker_of([busy, Rung { ..tripping_at_120, trip_point: 90.0 }])
   expect change_at(edit tracker, 0, 90.0).to == :critical
 }
 
 test "a trip passes a lower level whose own trip point is higher" {
-  var tracker = tracker_of([Rung { ..waiting_busy, trip_point: 130.0 }, tripping_critical])
+  var tracker = tracker_of([Rung { ..busy_after_60s, trip_point: 130.0 }, tripping_at_120])
   expect change_at(edit tracker, 0, each(120.0, 130.0)).to == :critical
 }
 
 test "a refused reading trips nothing" {
-  var tracker = tracker_of([tripping_critical])
+  var tracker = tracker_of([tripping_at_120])
   expect tracker.observe(second(5), 95.0) is none
   expect tracker.observe(second(6), F64.infinity()) fails :not_finite
   expect tracker.observe(second(4), 150.0) fails :earlier_than(_)
   expect levels_after(edit tracker, [(7, 95.0)]) == [:normal]
 }
 
-const alarm = Rung { ..critical, is_urgent: true, entry_time: 60s, trip_point: 100.0 }
-
 test "a ladder whose entry could widen past its trip point is refused" {
-  expect tracker_of([busy, Rung { ..alarm, max_entry: 130.0 }]) fails error
+  expect tracker_of([busy, Rung { ..urgent_tripping_at_100, max_entry: 130.0 }]) fails error
     and "{error}" == "rung 1 has a trip point below its entry limit, max_entry"
 }
 
 test "a trip point at the entry limit holds when the gap is at its widest" {
-  var tracker = tracker_of([busy, Rung { ..alarm, max_entry: 100.0 }])
+  var tracker = tracker_of([busy, Rung { ..urgent_tripping_at_100, max_entry: 100.0 }])
   bounce(edit tracker, List.filled_by(14, time => time), high: 150.0)
   change = change_at(edit tracker, 14, each(105.0, 100.0))
   expect (change.from, change.to, change.reason, change.threshold)
@@ -105,7 +102,7 @@ test "a trip point at the entry limit holds when the gap is at its widest" {
 // A trip and a fall at 0s have widened the entry to 94, which is halfway to the trip point. The
 // gap's clock stops for the 60s of the entry time.
 fn half_widened_tracker() -> Tracker<Load> {
-  rung = Rung { ..tripping_critical, trip_point: 98.0, max_entry: 98.0 }
+  rung = Rung { ..tripping_at_120, trip_point: 98.0, max_entry: 98.0 }
   widening = Widening { reversals: 1, steps: 2 }
   var tracker = Tracker.new(Ladder.new(Load.normal, [rung], widening: widening))
   bounce(edit tracker, [0, 0], 98.0)

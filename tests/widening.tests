@@ -1,29 +1,26 @@
 import hysteresis { Gap, Ladder, Rung, Tracker, Widening }
 import random
-import ./load { Load, bounce, busy, change_at, critical, gap_now, levels_after, second, tracker_of }
+import ./helpers {
+  Load, bounce, busy, change_at, critical_up_to_98, declared_busy, gap_now, levels_after,
+  lopsided_busy, lopsided_one_step, lopsided_widest, second, tracker_of,
+}
 
-const elastic_busy = Rung { ..busy, max_entry: 74.0, min_exit: 52.0 }
-const elastic_critical = Rung { ..critical, max_entry: 98.0 }
-
-const declared = Gap { exit: 60.0, entry: 70.0 }
-const one_step = Gap { exit: 58.0, entry: 71.0 }
-const widest = Gap { exit: 52.0, entry: 74.0 }
-
-fn elastic_tracker(rungs: [Rung<Load>] = [elastic_busy, elastic_critical]) -> Tracker<Load> {
+// Its gaps widen and narrow sooner than by default.
+fn brisk_tracker(rungs: [Rung<Load>] = [lopsided_busy, critical_up_to_98]) -> Tracker<Load> {
   widening = Widening { quick: 10s, reversals: 2, steps: 4, calm: 100s }
   Tracker.new(Ladder.new(Load.normal, rungs, widening: widening))
 }
 
 test "a gap widens by a step on the second quick reversal, and not before" {
-  var tracker = elastic_tracker()
+  var tracker = brisk_tracker()
   bounce(edit tracker, [0, 1])
-  expect gap_now(tracker, :busy) == declared
+  expect gap_now(tracker, :busy) == declared_busy
   bounce(edit tracker, [2])
-  expect gap_now(tracker, :busy) == one_step
+  expect gap_now(tracker, :busy) == lopsided_one_step
 }
 
 test "a widened gap holds readings that used to cross it" {
-  var tracker = elastic_tracker()
+  var tracker = brisk_tracker()
   bounce(edit tracker, [0, 1, 2])
   expect levels_after(edit tracker, [(3, 59.0), (4, 58.0), (5, 70.5)]) == [:busy, :normal, :normal]
 
@@ -33,22 +30,22 @@ test "a widened gap holds readings that used to cross it" {
 }
 
 test "a reversal is quick up to exactly the declared time" {
-  (times, gap) = each(([0, 10, 20], one_step), ([0, 11, 22], declared))
-  var tracker = elastic_tracker()
+  (times, gap) = each(([0, 10, 20], lopsided_one_step), ([0, 11, 22], declared_busy))
+  var tracker = brisk_tracker()
   bounce(edit tracker, times)
   expect gap_now(tracker, :busy) == gap
 }
 
 test "short spikes add up, even with slow reversals between them" {
-  var tracker = elastic_tracker()
+  var tracker = brisk_tracker()
   bounce(edit tracker, [0, 1, 30, 31])
-  expect gap_now(tracker, :busy) == one_step
+  expect gap_now(tracker, :busy) == lopsided_one_step
 }
 
 test "widening stops at the limits" {
-  var tracker = elastic_tracker()
+  var tracker = brisk_tracker()
   bounce(edit tracker, List.filled_by(each(9, 100), i => i))
-  expect gap_now(tracker, :busy) == widest
+  expect gap_now(tracker, :busy) == lopsided_widest
 }
 
 test "a generous limit makes a huge step" {
@@ -62,32 +59,32 @@ test "a generous limit makes a huge step" {
 test "only the gaps that were crossed widen, and only on the sides that have limits" {
   (high, gap) =
     each((75.0, Gap { exit: 80.0, entry: 90.0 }), (99.0, Gap { exit: 80.0, entry: 92.0 }))
-  var tracker = elastic_tracker()
+  var tracker = brisk_tracker()
   bounce(edit tracker, [0, 1, 2], high)
-  expect gap_now(tracker, :busy) == one_step and gap_now(tracker, :critical) == gap
+  expect gap_now(tracker, :busy) == lopsided_one_step and gap_now(tracker, :critical) == gap
 }
 
 test "the bottom level has no gap, and nor has one that isn't on the ladder" {
-  expect elastic_tracker([busy]).gap(each(Load.normal, Load.critical), second(0)) is none
+  expect brisk_tracker([busy]).gap(each(Load.normal, Load.critical), second(0)) is none
 }
 
 test "a gap narrows by a step for each full period of calm, back to what was declared" {
-  var tracker = elastic_tracker()
+  var tracker = brisk_tracker()
   bounce(edit tracker, [0, 1, 2, 3, 4])
   expect tracker.gap(:busy, second(104) - 1us) == Gap { exit: 56.0, entry: 72.0 }
-  expect tracker.gap(:busy, second(104)) == one_step
-  expect tracker.gap(:busy, second(204) - 1us) == one_step
-  expect tracker.gap(:busy, second(each(204, 500_000_000_000))) == declared
+  expect tracker.gap(:busy, second(104)) == lopsided_one_step
+  expect tracker.gap(:busy, second(204) - 1us) == lopsided_one_step
+  expect tracker.gap(:busy, second(each(204, 500_000_000_000))) == declared_busy
 }
 
 test "asked about a time before it widened, a gap is as its last quick reversal left it" {
-  var tracker = elastic_tracker()
+  var tracker = brisk_tracker()
   bounce(edit tracker, [1000, 1001, 1002])
-  expect tracker.gap(:busy, second(each(0, 1001))) == one_step
+  expect tracker.gap(:busy, second(each(0, 1001))) == lopsided_one_step
 }
 
 test "a steady reading changes the level once the gap has narrowed past it" {
-  var tracker = elastic_tracker()
+  var tracker = brisk_tracker()
   bounce(edit tracker, [0, 1, 2])
   expect levels_after(edit tracker, [(3, 59.0), (101, 59.0), (102, 59.0)])
     == [:busy, :busy, :normal]
@@ -95,24 +92,24 @@ test "a steady reading changes the level once the gap has narrowed past it" {
 
 test "a slow reversal doesn't disturb the calm, but a quick one starts it again" {
   (times, end) = each(([0, 1, 2, 50], 102), ([0, 1, 2, 50, 51], 151))
-  var tracker = elastic_tracker()
+  var tracker = brisk_tracker()
   bounce(edit tracker, times)
-  expect tracker.gap(:busy, second(end - 1)) == one_step
-  expect tracker.gap(:busy, second(end)) == declared
+  expect tracker.gap(:busy, second(end - 1)) == lopsided_one_step
+  expect tracker.gap(:busy, second(end)) == declared_busy
 }
 
 test "calm forgets the reversals that were counted" {
-  (times, gap) = each(([0, 1, 99, 100], one_step), ([0, 1, 100, 101], declared))
-  var tracker = elastic_tracker()
+  (times, gap) = each(([0, 1, 99, 100], lopsided_one_step), ([0, 1, 100, 101], declared_busy))
+  var tracker = brisk_tracker()
   bounce(edit tracker, times)
   expect gap_now(tracker, :busy) == gap
 }
 
 test "a gap widens again from as far as it had narrowed" {
-  var tracker = elastic_tracker()
+  var tracker = brisk_tracker()
   bounce(edit tracker, List.filled_by(100, i => i))
   bounce(edit tracker, [400, 401])
-  expect gap_now(tracker, :busy) == one_step
+  expect gap_now(tracker, :busy) == lopsided_one_step
   bounce(edit tracker, [402])
   expect gap_now(tracker, :busy) == Gap { exit: 56.0, entry: 72.0 }
 }
@@ -122,17 +119,17 @@ test "slow flicker widens a gap, and settings that would call it calm are refuse
     (10m, 10m, Widening { quick: 15m }, Widening { quick: 15m, calm: 30m }),
     (0s, 1m, Widening { calm: 1m }, Widening { calm: 1m + 1us }),
   )
-  rungs = [Rung { ..elastic_busy, min_stay: stay }]
+  rungs = [Rung { ..lopsided_busy, min_stay: stay }]
   expect Ladder.new(Load.normal, rungs, stay, too_short) fails :bad_widening
 
   var tracker = Tracker.new(Ladder.new(Load.normal, rungs, stay, enough))
   bounce(edit tracker, List.filled_by(100, i => i * flips_every.seconds()))
-  expect gap_now(tracker, :busy) == widest
+  expect gap_now(tracker, :busy) == lopsided_widest
 }
 
 // The totals were recorded from a version that judged every gap in real time.
 test "with no stays, a long noisy series gives the changes that were recorded" {
-  var tracker = elastic_tracker(), rng = random.new(1)
+  var tracker = brisk_tracker(), rng = random.new(1)
   var time = 0, changes = 0, times = 0, thresholds = 0.0
   for _ in 0..20_000 {
     time += if rng.below(30) == 0 { rng.below(300) } else { rng.below(12) }

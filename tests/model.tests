@@ -3,9 +3,7 @@ import hysteresis { Change, Ladder, Rung, Tracker, Widening }
 import random
 import ./draws { bad_reading, one_of, pause, random_model, random_reading, random_scale }
 import ./plain { Model, PlainRung, Reading, Scale, keep_their_order }
-import ./rare_cases {
-  RareCase, has_run, note_rare_cases, note_stopped_clocks, note_trips, note_waiting_runs,
-}
+import ./rare_cases { RareCase, Seen }
 
 // Returns a new tracker on the ladder that a plain version has.
 fn tracker_for(model: Model) -> Tracker<Int> {
@@ -44,7 +42,7 @@ fn compare(seed: u32) -> Set<RareCase> {
   scale = random_scale(edit rng)
   var model = random_model(edit rng, scale)
   var tracker = tracker_for(model)
-  var seen = Set<RareCase>()
+  var seen = Seen {}
   restarts = rng.below(2) == 0
   for _ in 0..300 {
     if restarts and rng.below(30) == 0 {
@@ -52,16 +50,16 @@ fn compare(seed: u32) -> Set<RareCase> {
       model.start_at(rng.below(model.rungs.size + 1), entered)
       tracker =
         Tracker.starting_at(tracker.ladder, model.level, entered.map(tick => scale.time(tick)))
-      if model.stay_left > 0 { seen.add(:started_during_a_stay) }
+      seen.note_start(model)
     }
 
-    had_run = has_run(model)
+    before_pause = model
     pause(edit model, edit rng)
-    if had_run and not has_run(model) { seen.add(:ended_by_silence) }
+    seen.note_pause(before_pause, model)
     while rng.below(5) == 0 {
       (bad_at, bad_value, error) = bad_reading(model, edit rng)
       expect tracker.observe(bad_at, bad_value) fails found and found == error
-      seen.add(if error is :not_finite { :not_finite } else { :too_early })
+      seen.note_refusal(error)
     }
 
     at = scale.time(model.now)
@@ -74,15 +72,10 @@ fn compare(seed: u32) -> Set<RareCase> {
     change = model.observe(reading)
     expect tracker.observe(at, reading.value) == change
     expect tracker.level() == model.level
-    note_trips(before, model, reading, edit seen)
-    if change is some(made) {
-      note_rare_cases(model, made, reading, edit seen)
-      note_stopped_clocks(before, made, edit seen)
-      note_waiting_runs(before, model, made, edit seen)
-    }
+    seen.note_reading(before, model, reading, change)
   }
 
-  seen
+  seen.cases
 }
 
 test "a tracker agrees with the plain version" (seed: u32) { _ = compare(seed) }

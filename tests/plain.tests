@@ -32,6 +32,7 @@ pub fn Reading.trips(self, rung: PlainRung) -> Bool {
   rung.trip_point is some(point) and @reaches(point)
 }
 
+// Its times are in ticks. The gap's clock runs whenever `stopped_for` is 0.
 pub data PlainGap {
   stopped_for: Int = 0,
   since_crossed: Int? = none,
@@ -42,6 +43,7 @@ pub data PlainGap {
   run: Int? = none,
 }
 
+// Level 0 is the bottom, and rung i leads from level i to level i + 1.
 pub data Model {
   scale: Scale,
   rungs: List<PlainRung>,
@@ -86,12 +88,20 @@ pub fn Model.tick(edit self) {
   }
 }
 
-fn Model.cross(edit self, i: Int) {
-  var stop = @stay_left
-  if i >= @level { stop = max(stop, @rungs[i].entry_time) }
-  for j in i..@level { stop = max(stop, @rungs[j].exit_time) }
-  if i >= @level and @rungs[i].is_urgent { stop = @rungs[i].entry_time }
+// Returns how long a gap's clock stops for, once a change across it has set the level and the stay.
+fn Model.stop(self, i: Int) -> Int {
+  rung = @rungs[i]
+  if i >= @level {
+    return if rung.is_urgent { rung.entry_time } else { max(@stay_left, rung.entry_time) }
+  }
 
+  var longest = @stay_left
+  for j in i..@level { longest = max(longest, @rungs[j].exit_time) }
+  longest
+}
+
+fn Model.cross(edit self, i: Int) {
+  stop = @stop(i)
   edit gap = @gaps[i]
   if gap.since_crossed is some(ticks) and ticks <= @quick {
     gap.calm_for = 0

@@ -5,10 +5,10 @@ import ./ladder { steps_are_in_order }
 
 // Passes in any series of readings, good or bad, and returns the changes.
 pub fn follow(edit tracker: Tracker<Int>, readings: [(Moment, F64)]) -> List<Change<Int>> {
-  spec start = (old tracker).level()
+  spec first_level = (old tracker).level()
   spec ladder = old tracker.ladder
 
-  claim is_chain(start, result, tracker.level())
+  claim is_chain(first_level, result, tracker.level())
   claim every i in 1..result.size {
     respects_stay(ladder, result[i - 1].to, result[i - 1].at, result[i])
   }
@@ -19,8 +19,8 @@ pub fn follow(edit tracker: Tracker<Int>, readings: [(Moment, F64)]) -> List<Cha
 
   // The same goes for a stay that the tracker was started with.
   claim if result.size > 0 and old tracker.changed_at is some(entered) {
-    respects_stay(ladder, start, entered, result[0])
-      and reports_cut(ladder, start, entered, result[0])
+    respects_stay(ladder, first_level, entered, result[0])
+      and reports_cut(ladder, first_level, entered, result[0])
   }
 
   var changes = List<Change<Int>>()
@@ -36,11 +36,12 @@ pub fn follow(edit tracker: Tracker<Int>, readings: [(Moment, F64)]) -> List<Cha
   changes
 }
 
-// Every change starts where the previous one ended, and together they lead from `start` to `end`.
-spec fn is_chain(start: Int, changes: [Change<Int>], end: Int) -> Bool {
-  if changes.size == 0 { return start == end }
-  changes[0].from == start
-    and changes[changes.size - 1].to == end
+// Every change starts where the previous one ended, and together they lead from the first level to
+// the last.
+spec fn is_chain(first_level: Int, changes: [Change<Int>], last_level: Int) -> Bool {
+  if changes.size == 0 { return first_level == last_level }
+  changes[0].from == first_level
+    and changes[changes.size - 1].to == last_level
     and every i in 1..changes.size { changes[i].from == changes[i - 1].to }
 }
 
@@ -94,9 +95,9 @@ pub proof fn gaps_keep_their_limits(tracker: Tracker<Int>, i: Size, at: Moment) 
   spec rung = tracker.ladder.rungs[i]
 
   claim tracker.gap(rung.level, at) is some(gap)
-    and (rung.min_exit else rung.exit) <= gap.exit <= rung.exit
+    and gap_at_limits(rung).exit <= gap.exit <= rung.exit
     and rung.exit < rung.entry
-    and rung.entry <= gap.entry <= (rung.max_entry else rung.entry)
+    and rung.entry <= gap.entry <= gap_at_limits(rung).entry
 }
 
 // Nor do the thresholds of two levels ever pass each other.
@@ -148,9 +149,7 @@ pub proof fn calm_restores_every_gap(tracker: Tracker<Int>, i: Size, at: Moment)
 
   spec rung = tracker.ladder.rungs[i]
 
-  claim tracker.gap(rung.level, at) is some(gap)
-    and gap.exit == rung.exit
-    and gap.entry == rung.entry
+  claim tracker.gap(rung.level, at) == declared_gap(rung)
 }
 
 // A gap's last crossing as a caller sees it, and how long that stopped its clock for.
@@ -217,7 +216,7 @@ pub fn calm_restores_each_gap_by_its_own_clock(
 
   last = crossing else return true
   (asked_at - last.at).micros() - last.stop.micros() < i128(widening.calm.micros()) * widening.steps
-    or tracker.gap(rung.level, asked_at) == Gap { exit: rung.exit, entry: rung.entry }
+    or tracker.gap(rung.level, asked_at) == declared_gap(rung)
 }
 
 // No lower level's stay holds off an urgent alarm by keeping its gap wide. Once the level has
@@ -249,14 +248,14 @@ pub fn no_stay_keeps_an_urgent_gap_wide(
   fall = fell_at else return true
   (asked_at - fall).micros() - rung.entry_time.micros()
       < i128(widening.calm.micros()) * widening.steps
-    or tracker.gap(rung.level, asked_at) == Gap { exit: rung.exit, entry: rung.entry }
+    or tracker.gap(rung.level, asked_at) == declared_gap(rung)
 }
 
 // A level that doesn't bounce isn't made harder to reach or leave. Until a gap itself has seen
 // enough quick reversals it's as declared, at any time and whatever happens to the other gaps.
 pub fn only_bouncing_widens(
   ladder: Ladder<Int>,
-  start: Int,
+  first_level: Int,
   entered_at: Moment?,
   i: Size,
   readings: [(Moment, F64)],
@@ -266,7 +265,7 @@ pub fn only_bouncing_widens(
 
   claim result
 
-  var tracker = Tracker.starting_at(ladder, start, entered_at) catch _ { return true }
+  var tracker = Tracker.starting_at(ladder, first_level, entered_at) catch _ { return true }
   var crossing: Crossing? = none
   var quick_reversals = 0
   for (at, reading) in readings {
@@ -292,7 +291,7 @@ pub fn only_bouncing_widens(
 
   rung = ladder.rungs[i]
   quick_reversals >= ladder.widening.reversals
-    or tracker.gap(rung.level, asked_at) == Gap { exit: rung.exit, entry: rung.entry }
+    or tracker.gap(rung.level, asked_at) == declared_gap(rung)
 }
 
 // Nor can a level keep bouncing while its gap has room to widen. After `reversals` times `steps`
@@ -314,10 +313,7 @@ pub fn bouncing_reaches_the_limits(
     invariant if crossing is some(last) { last.is_last_of(tracker.bounces[i]) }
     invariant if in_a_row > 0 {
       state = tracker.bounces[i]
-      crossing is not none
-        and state.earlier_calm == 0s
-        and (state.step == widening.steps
-          or state.step * widening.reversals + state.reversals >= in_a_row)
+      crossing is not none and state.earlier_calm == 0s and has_counted(state, widening, in_a_row)
     }
 
     was_above = tracker.height > i
@@ -329,9 +325,7 @@ pub fn bouncing_reaches_the_limits(
   }
 
   if in_a_row < i128(widening.reversals) * widening.steps { return true }
-  crossing is some(last)
-    and tracker.gap(rung.level, last.at)
-      == Gap { exit: rung.min_exit else rung.exit, entry: rung.max_entry else rung.entry }
+  crossing is some(last) and tracker.gap(rung.level, last.at) == gap_at_limits(rung)
 }
 
 // No stay can switch widening off, whatever `quick` and `calm` are. If each reading comes as soon
@@ -339,7 +333,7 @@ pub fn bouncing_reaches_the_limits(
 pub fn stays_never_prevent_widening(
   edit tracker: Tracker<Int>,
   i: Size,
-  start: Moment,
+  first_time: Moment,
   readings: [F64],
 ) -> Bool {
   require i < tracker.ladder.rungs.size
@@ -348,7 +342,7 @@ pub fn stays_never_prevent_widening(
 
   rung = tracker.ladder.rungs[i]
   widening = tracker.ladder.widening
-  var at = start
+  var at = first_time
   for done, reading in readings {
     invariant if done > 0 {
       state = tracker.bounces[i]
@@ -356,8 +350,7 @@ pub fn stays_never_prevent_widening(
         and tracker.changed_at == at
         and state.stop >= held_for(tracker, i, at)
         and (if done > 1 { state.earlier_calm == 0s })
-        and (state.step == widening.steps
-          or state.step * widening.reversals + state.reversals >= done - 1)
+        and has_counted(state, widening, done - 1)
     }
 
     at += held_for(tracker, i, at)
@@ -368,8 +361,7 @@ pub fn stays_never_prevent_widening(
 
   // The first crossing isn't a reversal.
   readings.size <= i128(widening.reversals) * widening.steps
-    or tracker.gap(rung.level, at)
-      == Gap { exit: rung.min_exit else rung.exit, entry: rung.max_entry else rung.entry }
+    or tracker.gap(rung.level, at) == gap_at_limits(rung)
 }
 
 // Nor can an entry time or an exit time. A reading at the moment of a crossing starts the way back,
@@ -400,10 +392,7 @@ pub fn times_never_prevent_widening(
 
     invariant if in_a_row > 0 {
       state = tracker.bounces[i]
-      crossed_at is not none
-        and state.earlier_calm == 0s
-        and (state.step == widening.steps
-          or state.step * widening.reversals + state.reversals >= in_a_row)
+      crossed_at is not none and state.earlier_calm == 0s and has_counted(state, widening, in_a_row)
     }
 
     was_above = tracker.height > i
@@ -419,9 +408,7 @@ pub fn times_never_prevent_widening(
   }
 
   if in_a_row < i128(widening.reversals) * widening.steps { return true }
-  crossed_at is some(last)
-    and tracker.gap(rung.level, last)
-      == Gap { exit: rung.min_exit else rung.exit, entry: rung.max_entry else rung.entry }
+  crossed_at is some(last) and tracker.gap(rung.level, last) == gap_at_limits(rung)
 }
 
 // Returns the most that the tracker says is left of any run that's needed to cross a gap.
@@ -444,7 +431,7 @@ fn left_on_the_way_back(tracker: Tracker<Int>, i: Size, at: Moment) -> Duration 
 // its own account of the readings, which takes no notice of the level or of runs.
 pub fn never_moves_early(
   ladder: Ladder<Int>,
-  start: Int,
+  first_level: Int,
   entered_at: Moment?,
   i: Size,
   readings: [(Moment, F64)],
@@ -454,7 +441,7 @@ pub fn never_moves_early(
   claim result
 
   rung = ladder.rungs[i]
-  var tracker = Tracker.starting_at(ladder, start, entered_at) catch _ { return true }
+  var tracker = Tracker.starting_at(ladder, first_level, entered_at) catch _ { return true }
   var latest = entered_at, high_since: Moment? = none, low_since: Moment? = none
   for (at, reading) in readings {
     invariant tracker.latest == latest and identical(tracker.ladder, ladder)
@@ -597,4 +584,16 @@ pub fn plain_ladder(bottom: Int, level: Int, exit: F64, entry: F64) -> Ladder<In
   }
 
   Ladder.new(bottom, [Rung { level, entry, exit }])
+}
+
+fn declared_gap(rung: Rung<Int>) -> Gap { Gap { exit: rung.exit, entry: rung.entry } }
+
+// This doesn't call `Rung.widest`, which is part of the code that the rules check.
+fn gap_at_limits(rung: Rung<Int>) -> Gap {
+  Gap { exit: rung.min_exit else rung.exit, entry: rung.max_entry else rung.entry }
+}
+
+// Whether a gap has widened as far as this many quick reversals in a row would take it.
+spec fn has_counted(state: Bounce, widening: Widening, reversals: Int) -> Bool {
+  state.step == widening.steps or state.step * widening.reversals + state.reversals >= reversals
 }

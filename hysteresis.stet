@@ -68,7 +68,7 @@ pub StartError is Shown {
 // its own type of level, without the type's claims. test/importer.sh checks that it can.
 pub type Tracker<Level: Owned + Copy + Equal> {
   pub readonly ladder: Ladder<Level>,
-  // One for each rung. The invariants in proved.stet read it.
+  // One for each rung. The invariants in proved/ read it.
   internal readonly bounces: List<Bounce>,
   // One for each rung. It only has a meaning while that gap has a run.
   internal readonly run_starts: List<Moment>,

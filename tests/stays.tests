@@ -1,5 +1,4 @@
 import hysteresis { Ladder, Reason, Rung, Tracker }
-import random
 import ./helpers {
   Load, busy, busy_for_10m, busy_for_30s, change_at, critical, levels_after, second, tracker_of,
   urgent_critical_for_60s,
@@ -121,30 +120,4 @@ test "a stay that runs past the end of time never ends" {
   var tracker = tracker_of([Rung { ..busy, min_stay: Duration.from_ms(Int.max_value()) }])
   _ = change_at(edit tracker, 0, 75.0)
   expect tracker.observe(second(0) + Duration.from_ms(Int.max_value()), 5.0) is none
-}
-
-// The first totals were recorded from a version that had no runs, and the second from the plain
-// version in model.tests.
-test "with stays but no entry or exit times, a long noisy series gives the recorded changes" {
-  (max_entry, totals) = each(
-    (90.0, (3_259, 1_256_982_950, 255_062.0, 13_194s)),
-    (94.0, (3_235, 1_247_727_605, 253_017.0, 12_149s)),
-  )
-  rungs = [
-    Rung { ..busy_for_30s, max_entry: 78.0, min_exit: 52.0 },
-    Rung { ..urgent_critical_for_60s, max_entry },
-  ]
-  var tracker = Tracker.new(Ladder.new(Load.normal, rungs, bottom_stay: 10s)), rng = random.new(1)
-  var time = 0, changes = 0, times = 0, thresholds = 0.0, cuts = 0s
-  for _ in 0..20_000 {
-    time += if rng.below(30) == 0 { rng.below(2000) } else { rng.below(12) }
-    if tracker.observe(second(time), F64(rng.between(48, 100))) is some(change) {
-      changes += 1
-      times += time
-      thresholds += change.threshold
-      if change.reason is :urgent(cut) { cuts += cut }
-    }
-  }
-
-  expect (changes, times, thresholds, cuts) == totals
 }

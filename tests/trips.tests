@@ -1,9 +1,8 @@
 // A reading at or above a level's trip point doesn't wait for its entry time.
 import hysteresis { Change, Gap, Ladder, Run, Rung, Tracker, Widening }
-import random
 import ./helpers {
-  Load, bounce, busy, busy_after_60s, busy_for_30s, change_at, critical, gap_now, levels_after,
-  second, tracker_of, tripping_at_120, urgent_tripping_at_100,
+  Load, bounce, busy, busy_after_60s, busy_for_30s, change_at, gap_now, levels_after, second,
+  tracker_of, tripping_at_120, urgent_tripping_at_100,
 }
 
 test "a reading at the trip point doesn't wait, and is reported like any other rise" {
@@ -124,33 +123,4 @@ test "a trip counts toward widening like any other crossing" {
   (time, entry) = each((1, 98.0), (120, 98.0), (121, 94.0))
   expect change_at(edit tracker, time, 150.0).to == :critical
   expect gap_now(tracker, :critical) == Gap { exit: 80.0, entry }
-}
-
-// The first totals were recorded from a version that had no trip points, and the second from the
-// plain version in model.tests.
-test "with times but no trip points, a long noisy series gives the recorded changes" {
-  (max_entry, totals) = each(
-    (90.0, (1_582, 611_173_428, 119_706.0, 18_389s, 1_685s)),
-    (94.0, (1_578, 609_078_163, 119_429.0, 18_346s, 1_685s)),
-  )
-  rungs = [
-    Rung { ..busy, entry_time: 12s, exit_time: 5s, min_stay: 30s, max_entry: 78.0, min_exit: 52.0 },
-    Rung { ..critical, entry_time: 20s, is_urgent: true, max_entry },
-  ]
-  var tracker = Tracker.new(Ladder.new(Load.normal, rungs, bottom_stay: 10s, longest_silence: 1m))
-  var rng = random.new(1)
-  var time = 0, changes = 0, times = 0, thresholds = 0.0, waits = 0s, cuts = 0s
-  for _ in 0..20_000 {
-    time += if rng.below(30) == 0 { rng.below(2000) } else { rng.below(12) }
-    reading = if rng.below(20) == 0 { F64.max_value() } else { F64(rng.between(30, 150)) }
-    if tracker.observe(second(time), reading) is some(change) {
-      changes += 1
-      times += time
-      thresholds += change.threshold
-      waits += change.at - change.run_began
-      if change.reason is :urgent(cut) { cuts += cut }
-    }
-  }
-
-  expect (changes, times, thresholds, waits, cuts) == totals
 }

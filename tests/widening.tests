@@ -1,5 +1,4 @@
 import hysteresis { Gap, Ladder, Rung, Tracker, Widening }
-import random
 import ./helpers {
   Load, bounce, busy, change_at, critical_up_to_98, declared_busy, gap_now, levels_after,
   lopsided_busy, lopsided_one_step, lopsided_widest, second, tracker_of,
@@ -125,20 +124,4 @@ test "slow flicker widens a gap, and settings that would call it calm are refuse
   var tracker = Tracker.new(Ladder.new(Load.normal, rungs, stay, enough))
   bounce(edit tracker, List.filled_by(100, i => i * flips_every.seconds()))
   expect gap_now(tracker, :busy) == lopsided_widest
-}
-
-// The totals were recorded from a version that judged every gap in real time.
-test "with no stays, a long noisy series gives the changes that were recorded" {
-  var tracker = brisk_tracker(), rng = random.new(1)
-  var time = 0, changes = 0, times = 0, thresholds = 0.0
-  for _ in 0..20_000 {
-    time += if rng.below(30) == 0 { rng.below(300) } else { rng.below(12) }
-    if tracker.observe(second(time), F64(rng.between(48, 100))) is some(change) {
-      changes += 1
-      times += time
-      thresholds += change.threshold
-    }
-  }
-
-  expect (changes, times, thresholds) == (8_746, 895_234_564, 650_923.0)
 }

@@ -53,7 +53,7 @@ test "a trip point can't be below its entry" {
   expect ladder_of([busy, low]) fails :trip_point_below_entry(1)
 }
 
-test "nor below its entry limit" {
+test "a trip point can't be below its entry limit" {
   low = Rung { ..critical, max_entry: 94.0, trip_point: each(F64(94.0).nextafter(0.0), 90.0, 89.0) }
   expect ladder_of([busy, low]) fails :trip_point_below_limit(1)
 }
@@ -126,26 +126,38 @@ test "a longest silence has to be above zero" {
   expect Ladder.new(Load.normal, [busy], longest_silence: 1us).longest_silence == 1us
 }
 
-expect "{LadderError.exit_not_below_entry(2)}" == "rung 2 needs an exit that's below its entry"
-
-test "each error's message names its rung and its fault" {
-  (error, start) = each(
-    (LadderError.repeated_level(2), "rung 2 repeats a level"),
+test "each error's message names its fault, and any rung that has it" {
+  (error, message) = each(
+    (LadderError.repeated_level(2), "rung 2 repeats a level that's lower on the ladder"),
     (LadderError.not_finite(2), "rung 2 has a number that isn't finite"),
-    (LadderError.out_of_order(2), "rung 2 needs a higher entry"),
-    (LadderError.limit_inside_gap(2), "rung 2 has a max_entry below its entry"),
-    (LadderError.limits_cross(2), "the limits would let rung 2's thresholds cross"),
+    (LadderError.exit_not_below_entry(2), "rung 2 needs an exit that's below its entry"),
+    (
+      LadderError.out_of_order(2),
+      "rung 2 needs a higher entry than the rungs below, and no lower an exit",
+    ),
+    (
+      LadderError.limit_inside_gap(2),
+      "rung 2 has a max_entry below its entry, or a min_exit above its exit",
+    ),
+    (
+      LadderError.limits_cross(2),
+      "the limits would let rung 2's thresholds cross those of a rung below",
+    ),
     (LadderError.negative_stay(2), "rung 2 has a negative minimum stay"),
     (LadderError.negative_time(2), "rung 2 has a negative entry time or exit time"),
     (LadderError.trip_point_below_entry(2), "rung 2 has a trip point below its entry"),
-    (LadderError.bad_silence, "the longest silence has to be above 0s"),
+    (
+      LadderError.trip_point_below_limit(1),
+      "rung 1 has a trip point below its entry limit, max_entry",
+    ),
     (LadderError.negative_bottom_stay, "the bottom level has a negative minimum stay"),
     (
       LadderError.bad_widening,
       "widening needs reversals and steps above 0, and 0s <= quick < calm",
     ),
+    (LadderError.bad_silence, "the longest silence has to be above 0s"),
   )
-  expect "{error}".starts_with(start)
+  expect "{error}" == message
 }
 
 test "each step is at least as wide as the last, whatever the rounding" (

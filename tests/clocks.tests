@@ -79,7 +79,7 @@ test "a lower level's stay doesn't keep an urgent level's gap wide" {
     == (:busy, :critical, :urgent(50m), 90.0)
 }
 
-test "nor does it make a return to the urgent level quick" {
+test "a lower level's stay doesn't make a return to an urgent level quick" {
   (time, entry) = each((160, 91.0), (161, 90.0), (300, 90.0))
   var tracker = eager_tracker([Rung { ..busy, min_stay: 5m }, urgent_up_to_94])
   expect levels_after(edit tracker, [(0, 95.0), (100, 75.0), (time, 95.0)])
@@ -111,7 +111,7 @@ test "a change that doesn't cross a gap doesn't stop its clock" {
   ]
 }
 
-test "nor does it restart that clock, even if it cuts the stay short" {
+test "a change that doesn't cross a gap doesn't restart its clock, even if it cuts a stay short" {
   var tracker = eager_tracker([Rung { ..elastic_busy, min_stay: 10m }, urgent_up_to_94])
   expect change_at(edit tracker, 0, 71.0).to == :busy
   expect change_at(edit tracker, 10, 95.0).to == :critical

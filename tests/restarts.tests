@@ -13,7 +13,7 @@ test "a restart keeps an alarm and its stay" {
     == [:critical, :critical, :normal]
 }
 
-test "with a time, the stay counts from then, and an earlier reading is refused" {
+test "a start with a time counts the stay from then, and refuses an earlier reading" {
   var tracker = Tracker.starting_at(ladder_of([busy, critical_for_10m]), :critical, second(0))
   expect tracker.observe(second(0) - each(1s, 1us), 85.0) fails :earlier_than(time)
     and time == second(0)
@@ -30,7 +30,7 @@ test "with a time, the stay counts from then, and an earlier reading is refused"
   }
 }
 
-test "without a time there's no stay, and starting is no crossing and begins no run" {
+test "a start without a time has no stay, is no crossing and begins no run" {
   rungs = [busy, Rung { ..critical_for_10m, exit_time: 20s, max_entry: 94.0 }]
   ladder = Ladder.new(Load.normal, rungs, widening: Widening { reversals: 1 })
   var tracker = Tracker.starting_at(ladder, :critical)
@@ -41,7 +41,7 @@ test "without a time there's no stay, and starting is no crossing and begins no 
   expect tracker.gap(:critical, second(30)) == Gap { exit: 80.0, entry: 90.0 }
 }
 
-test "a level that isn't on the ladder is refused" {
+test "a start at a level that isn't on the ladder is refused" {
   entered_at = each(none, some(second(0)))
   expect Tracker.starting_at(ladder_of([busy]), :critical, entered_at) fails :not_on_ladder
 }

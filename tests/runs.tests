@@ -12,7 +12,7 @@ test "a change is dated from the first reading of its run, though a stay held th
   expect change_at(edit tracker, 60, reading).run_began == second(30)
 }
 
-test "any other reading ends a run, even one inside the gap or at the same time" {
+test "a reading that isn't across a gap ends its run, even one inside it or at the same time" {
   var tracker = tracker_of([busy_for_60s, critical])
   _ = levels_after(edit tracker, [
     (0, 75.0),

@@ -101,7 +101,7 @@ test "a level that's entered on the way up serves its whole stay, unless the hig
   expect steady_changes(edit urgent, 150.0) == [(0, :busy, :rose), (1, :critical, :urgent(599s))]
 }
 
-test "so does one that's entered by its trip point" {
+test "a level that's entered on the way up by its trip point serves its whole stay" {
   rungs = [
     Rung { ..busy_for_10m, entry_time: 1m, trip_point: 100.0 },
     Rung { ..critical, entry_time: 1m },

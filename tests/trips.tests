@@ -86,8 +86,10 @@ test "a refused reading trips nothing" {
 }
 
 test "a ladder whose entry could widen past its trip point is refused" {
-  expect tracker_of([busy, Rung { ..urgent_tripping_at_100, max_entry: 130.0 }]) fails error
-    and "{error}" == "rung 1 has a trip point below its entry limit, max_entry"
+  expect tracker_of([
+    busy,
+    Rung { ..urgent_tripping_at_100, max_entry: 130.0 },
+  ]) fails :trip_point_below_limit(1)
 }
 
 test "a trip point at the entry limit holds when the gap is at its widest" {

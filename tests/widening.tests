@@ -76,7 +76,7 @@ test "a gap narrows by a step for each full period of calm, back to what was dec
   expect tracker.gap(:busy, second(each(204, 500_000_000_000))) == declared_busy
 }
 
-test "asked about a time before it widened, a gap is as its last quick reversal left it" {
+test "asked about a time before it widened, a gap is as its last crossing left it" {
   var tracker = brisk_tracker()
   bounce(edit tracker, [1000, 1001, 1002])
   expect tracker.gap(:busy, second(each(0, 1001))) == lopsided_one_step
